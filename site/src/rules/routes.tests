@@ -1,0 +1,36 @@
+import ./roads { Roads }
+
+// Routes to a school at junction 0, from homes along one straight road.
+fn routes_from(homes: [Junction], limit: Int) -> List<Route> {
+  var roads = Roads()
+  roads.build(0, 21)
+  var riders = List<Rider>()
+  for child, home in homes { riders.push(Rider { child, home, direct: home * 45 }) }
+  group(riders, Atlas(roads), 0, limit)
+}
+
+fn homes_on(route: Route) -> List<Int> { route.pickups.map(pickup => Int(pickup.rider.home)) }
+
+test "a bus starts at the far end, and picks up on its way in" {
+  [route] = routes_from([2, 6, 4], 30 * minute) else panic("there should be one route")
+  expect homes_on(route) == [6, 4, 2]
+  expect route.pickups.map(pickup => pickup.at) == [12, 114, 216]
+  expect route.seconds == 306
+}
+
+test "the twenty-fifth child needs a second bus" {
+  expect routes_from(List.filled(24, 3), 30 * minute).size == 1
+  expect routes_from(List.filled(25, 3), 30 * minute).map(route => route.pickups.size) == [24, 1]
+}
+
+test "a bus passes a child by if stopping would make a ride too long" {
+  // The drive from junction 13 takes 585 seconds, which leaves time for one more child to board.
+  expect routes_from([13, 5, 2], 10 * minute).map(homes_on) == [[13, 5], [2]]
+  expect routes_from([13, 5], 597).size == 1 and routes_from([13, 5], 596).size == 2
+}
+
+test "a child who lives beyond the limit still gets a seat, and shares the bus" {
+  expect routes_from([21, 20, 4], 10 * minute).map(homes_on) == [[21, 20, 4]]
+}
+
+test "a school with no children needs no bus" { expect routes_from([], 30 * minute).is_empty() }

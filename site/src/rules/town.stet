@@ -1,0 +1,50 @@
+// All that a person can change: the roads, the children's homes, the schools and their bells.
+import ./grid { Junction }
+import ./roads { Roads }
+
+pub const minute = 60
+pub const hour = 60 * minute
+
+// Times of day are in seconds since midnight.
+pub const earliest_bell = 7 * hour
+pub const latest_bell = 9 * hour + 30 * minute
+pub const eight_o_clock = 8 * hour
+pub const bell_step = 5 * minute
+pub type Bell = Int where earliest_bell <= it <= latest_bell
+
+pub type RideMinutes = Int where 10 <= it <= 45
+
+pub table Level | label: Str {
+  elementary    | "Elementary"
+  middle        | "Middle"
+  high          | "High"
+}
+
+// Each junction has a lot at each of its four corners, and the bus stops between them.
+pub const lots_per_junction = 4
+pub type Lot = Int where 0 <= it < lots_per_junction
+
+pub data Child { home: Junction, lot: Lot, level: Level }
+pub data School { name: Text, level: Level, site: Junction, bell: Bell }
+
+// Children and schools are known by their places in these lists.
+pub data Town {
+  roads: Roads = Roads(),
+  children: List<Child> = [],
+  schools: List<School> = [],
+  depot: Junction = 0,
+  ride_limit: RideMinutes = 30,
+}
+
+// The time that a school's clock can be set to which is nearest to this one.
+pub fn nearest_bell(time: Int) -> Bell {
+  (time.clamp(earliest_bell, latest_bell) + bell_step / 2) / bell_step * bell_step
+}
+
+// A time of day such as "7:05".
+pub fn clock_text(time: Int) -> Text { "{time / hour}:{(time % hour / minute).zero_pad(2)}" }
+
+expect nearest_bell(eight_o_clock + 149) == eight_o_clock
+expect nearest_bell(eight_o_clock + 150) == eight_o_clock + 5 * minute
+expect nearest_bell(0) == earliest_bell and nearest_bell(23 * hour) == latest_bell
+expect clock_text(7 * hour + 5 * minute + 59) == "7:05"
