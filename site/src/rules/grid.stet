@@ -1,4 +1,5 @@
 // The town is surveyed as a grid of junctions, which are numbered in rows from the north-west.
+import shading { Vec2, vec2 }
 
 pub const columns = 22
 pub const rows = 14
@@ -13,6 +14,20 @@ pub fn junction_at(column: Int, row: Int) -> Junction? {
 pub fn column_of(junction: Junction) -> Int { junction % columns }
 
 pub fn row_of(junction: Junction) -> Int { junction / columns }
+
+// Where a junction is in grid units, in which a block is 1.0 long.
+pub fn place_of(junction: Junction) -> Vec2 {
+  vec2(F32(column_of(junction)), F32(row_of(junction)))
+}
+
+// The junction that's nearest to a place, even if that's outside the grid.
+pub fn nearest_junction(at: Vec2) -> Junction {
+  at.y.round().to_int_clamped(0, rows - 1) * columns + at.x.round().to_int_clamped(0, columns - 1)
+}
+
+pub fn all_junctions() -> List<Junction> {
+  List.filled_by(junction_count, number => Junction(number))
+}
 
 // How many blocks lie between two junctions, if there were roads everywhere.
 pub fn blocks_apart(a: Junction, b: Junction) -> Int {

@@ -1,5 +1,6 @@
 // All that a person can change: the roads, the children's homes, the schools and their bells.
 import ./grid { Junction }
+import ./river { River }
 import ./roads { Roads }
 
 pub const minute = 60
@@ -27,13 +28,23 @@ pub type Lot = Int where 0 <= it < lots_per_junction
 pub data Child { home: Junction, lot: Lot, level: Level }
 pub data School { name: Text, level: Level, site: Junction, bell: Bell }
 
+const school_names: List<Text> = [
+  "Alder", "Birch", "Cedar", "Dogwood", "Elm", "Fir", "Ginkgo", "Hazel", "Ironwood",
+]
+
 // Children and schools are known by their places in these lists.
 pub data Town {
+  river: River = River {},
   roads: Roads = Roads(),
   children: List<Child> = [],
   schools: List<School> = [],
   depot: Junction = 0,
   ride_limit: RideMinutes = 30,
+}
+
+// A name that no school has yet, or none if the town has all the schools that it can.
+pub fn Town.spare_name(self) -> Text? {
+  school_names.first_where(name => not @schools.any(school => school.name == name))
 }
 
 // The time that a school's clock can be set to which is nearest to this one.
