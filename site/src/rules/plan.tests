@@ -1,22 +1,5 @@
-import ./roads { Roads }
-import ./town { Bell, Child, School, eight_o_clock, minute }
-
-// One straight road with a school at each end, and a child for each school in between.
-fn two_schools(second_bell: Bell) -> Town {
-  var roads = Roads()
-  roads.build(0, 10)
-  Town {
-    roads,
-    children: [
-      Child { home: 4, lot: 0, level: :high },
-      Child { home: 6, lot: 0, level: :elementary },
-    ],
-    schools: [
-      School { name: "West", level: :high, site: 0, bell: eight_o_clock },
-      School { name: "East", level: :elementary, site: 10, bell: second_bell },
-    ],
-  }
-}
+import ./samples { two_schools }
+import ./town { Child, eight_o_clock, minute }
 
 test "two schools that start together need two buses" {
   plan = Plan(two_schools(eight_o_clock))
