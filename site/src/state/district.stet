@@ -1,0 +1,7 @@
+// The town that's being planned, and its plan.
+import ../rules/founding
+import ../rules/plan { Plan }
+
+pub const first_seed = 1
+
+pub var plan = Plan(founding.found(first_seed))

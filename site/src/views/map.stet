@@ -1,0 +1,55 @@
+// The canvas, and the loop that draws the town on it.
+import browser
+import gpu
+import graphics
+import extra/gestures
+import ../scene/scenery { Scenery }
+import ../state/district
+import ../state/viewport
+
+var screen: HTMLCanvasElement? = none
+var has_gpu: Bool? = none
+var pointers = gestures.Pointers()
+
+// A browser may take its GPU away, as after a long sleep, and then have none for a while.
+task find_gpu {
+  loop {
+    @has_gpu = await gpu.start()
+    if @has_gpu == true {
+      await gpu.lost()
+      @has_gpu = none
+    }
+
+    await sleep(2s)
+  }
+}
+
+task draw {
+  run while @has_gpu == true and @screen is some(canvas)
+
+  scenery = Scenery(district.plan)
+  loop {
+    now = await Window.next_frame()
+    graphics.resize_to_display(canvas)
+    viewport.resize(F64(max(canvas.client_width, 1)), F64(max(canvas.client_height, 1)))
+    scenery.draw(canvas, viewport.camera.view(), 8.5 * 3600, F32(now / 1000.0))
+  }
+}
+
+pub view TownMap() {
+  <section class="map" aria-label="Map">
+    <canvas
+      role="img"
+      aria-label="A map of the town, with its homes, schools and buses"
+      on.mount={@screen = element}
+      on.pointerdown={@pointers.press(event)}
+      on.pointermove={if @pointers.move(event) is some(motion) { viewport.follow(motion) }}
+      on.pointerup={@pointers.lift(event)}
+      on.pointercancel={@pointers.cancel(event)}
+      on.wheel.prevent={viewport.follow(gestures.wheel(event, always_zooms: true))}
+    ></canvas>
+    if @has_gpu == false {
+      <p class="no-gpu">"The map needs a browser that has WebGPU."</p>
+    }
+  </section>
+}
