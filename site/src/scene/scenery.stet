@@ -1,36 +1,37 @@
 // All that the GPU needs to draw one plan. It's made again whenever the plan changes, and the
 // shaders animate it from the time of day alone.
-import browser
-import gpu
-import graphics { Frame }
-import shading { Camera2d, Rgb, Vec2, black }
+import gpu { Buffer }
+import shading { vec2 }
+import ../rules/commutes
 import ../rules/plan { Plan }
-import ./ground
+import ./houses { House }
 import ./land { Land }
-import ./stage { Stage }
+import ./lighting { Shadow, Lamp }
 import ./streets { Crossing }
+import ./trees { Tree }
 
-pub type Scenery { land: Land, crossings: gpu.Buffer<Crossing> }
+pub data Scenery {
+  land: Land,
+  crossings: Buffer<Crossing>,
+  lamps: Buffer<Lamp>,
+  houses: Buffer<House>,
+  trees: Buffer<Tree>,
+  shadows: Buffer<Shadow>,
+}
 
 pub fn Scenery.new(plan: Plan) -> Scenery {
+  town = plan.town
+  land = Land { river: town.river }
+  homes = houses.all(town.children, commutes.of(plan), land)
+  woods = trees.all(town, land)
+  shadows = homes.map(house => Shadow { at: house.at + vec2(0, 0.04), radius: 0.11 })
+    + woods.map(tree => Shadow { at: tree.at + vec2(0, 0.04), radius: tree.radius })
   Scenery {
-    land: Land { river: plan.town.river },
-    crossings: gpu.Buffer.of(streets.crossings(plan.town.roads)),
+    land,
+    crossings: Buffer.of(streets.crossings(town.roads)),
+    lamps: Buffer.of(lighting.lamps(town.roads, land)),
+    houses: Buffer.of(homes),
+    trees: Buffer.of(woods),
+    shadows: Buffer.of(shadows),
   }
-}
-
-pub fn Scenery.draw(self, canvas: HTMLCanvasElement, view: Camera2d, time: F32, beat: F32) {
-  var frame = Frame(canvas)
-  stage = Stage(@land, time, beat, view.size.y / F32(frame.height))
-  frame.render_to_screen(black, (edit pass) => {
-    pass.camera = view
-    pass.fill(pixel => @ground_at(stage, pixel.position_2d()))
-  })
-}
-
-fn Scenery.ground_at(self, stage: Stage, on_map: Vec2) -> Rgb {
-  on_grid = stage.land.to_grid(on_map)
-  country = ground.add_river(stage, ground.fields(stage, on_grid), on_grid)
-  ground.add_road(stage, country, streets.distance(@crossings.items(), on_grid), on_grid)
-    * stage.daylight
 }

@@ -18,3 +18,6 @@ pub fn blend(a: F32, b: F32, width: F32) -> F32 {
   overlap = saturate(1 - (a - b).abs() / width)
   min(a, b) - overlap * overlap * width / 4
 }
+
+// A soft light that fills a quad, from 1.0 in the middle to 0.0 at the edge.
+pub fn glow(uv: Vec2) -> F32 { saturate(1 - (uv - 0.5).length() * 2).powi(2) }

@@ -3,8 +3,10 @@ import browser
 import gpu
 import graphics
 import extra/gestures
+import ../scene/picture
 import ../scene/scenery { Scenery }
 import ../state/district
+import ../state/morning
 import ../state/viewport
 
 var screen: HTMLCanvasElement? = none
@@ -32,7 +34,7 @@ task draw {
     now = await Window.next_frame()
     graphics.resize_to_display(canvas)
     viewport.resize(F64(max(canvas.client_width, 1)), F64(max(canvas.client_height, 1)))
-    scenery.draw(canvas, viewport.camera.view(), 8.5 * 3600, F32(now / 1000.0))
+    picture.draw(canvas, scenery, viewport.camera.view(), F32(morning.time), F32(now / 1000.0))
   }
 }
 

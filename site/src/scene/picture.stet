@@ -1,0 +1,63 @@
+// Draws one frame. The first passes make textures that the ground reads, and the last pass draws
+// everything from the ground up.
+import browser
+import graphics { Fragment, Frame, RenderPass, Texture }
+import shading { Camera2d, Rgb, black, transparent }
+import ./ground
+import ./scenery { Scenery }
+import ./stage { Stage }
+import ./streets
+
+data Layers { shade: Texture, lights: Texture }
+
+pub fn draw(canvas: HTMLCanvasElement, scenery: Scenery, view: Camera2d, time: F32, beat: F32) {
+  var frame = Frame(canvas)
+  stage = Stage(scenery.land, time, beat, view.size.y / F32(frame.height))
+
+  // These layers are soft, so they can be small.
+  (width, height) = (frame.width.ceil_div(3), frame.height.ceil_div(3))
+  shade = frame.render_to_texture(width, height, transparent, (edit pass) => {
+    pass.camera = view
+    pass.draw_quads(
+      scenery.houses,
+      :sum,
+      it => it.shade_quad(),
+      (pixel, it) => it.shade_at(pixel.uv),
+    )
+  })
+
+  lights = frame.render_to_texture(width, height, transparent, (edit pass) => {
+    pass.camera = view
+    draw_lights(edit pass, scenery, stage)
+  })
+
+  layers = Layers { shade, lights }
+  frame.render_to_screen(black, (edit pass) => {
+    pass.camera = view
+    pass.fill(pixel => ground_at(pixel, scenery, layers, stage))
+    draw_town(edit pass, scenery, stage)
+  })
+}
+
+fn draw_lights(edit pass: RenderPass, scenery: Scenery, stage: Stage) {
+  stage.shine(edit pass, scenery.lamps)
+  stage.shine(edit pass, scenery.houses)
+}
+
+fn ground_at(pixel: Fragment, scenery: Scenery, layers: Layers, stage: Stage) -> Rgb {
+  on_grid = stage.land.to_grid(pixel.position_2d())
+  glow = pixel.sample(layers.lights, pixel.uv).rgb()
+  light = stage.daylight + glow * 2
+  curb = streets.distance(scenery.crossings.items(), on_grid)
+
+  var color = ground.fields(stage, on_grid) * light
+  color = ground.add_waking(color, pixel.sample(layers.shade, pixel.uv), stage)
+  color = ground.add_river(color, on_grid, light, stage)
+  ground.add_road(color, curb, on_grid, light, stage) + glow * 0.25
+}
+
+fn draw_town(edit pass: RenderPass, scenery: Scenery, stage: Stage) {
+  stage.draw(edit pass, scenery.shadows, blend: :multiply)
+  stage.draw(edit pass, scenery.trees)
+  stage.draw(edit pass, scenery.houses)
+}

@@ -1,0 +1,46 @@
+// The morning's clock, under the map.
+import icons { Icon }
+import ../rules/town { clock_text, minute }
+import ../scene/stage { day_begins, day_ends }
+import ../state/morning
+
+pub view Timeline() {
+  <section class="timeline" aria-label="The morning">
+    <Transport/>
+    <div class="chart">
+      <input
+        type="range"
+        aria-label="Time of day"
+        aria-valuetext={clock_text(morning.whole_minute)}
+        min={day_begins}
+        max={day_ends}
+        step={minute}
+        value={morning.whole_minute}
+        on.input={morning.go_to(value)}
+      />
+    </div>
+  </section>
+}
+
+view Transport() {
+  <div class="transport">
+    <p class="time" role="timer">{clock_text(morning.whole_minute)}</p>
+    <div class="row">
+      <button
+        class="icon"
+        aria-label={if morning.is_playing { "Pause" } else { "Play" }}
+        on.click={morning.toggle_playing()}
+      >
+        <Icon name={if morning.is_playing { icons.pause } else { icons.play }}/>
+      </button>
+      <button
+        class="icon"
+        aria-label="Fast forward"
+        aria-pressed={morning.is_fast}
+        on.click={morning.toggle_fast()}
+      >
+        <Icon name={icons.fast_forward}/>
+      </button>
+    </div>
+  </div>
+}
