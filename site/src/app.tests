@@ -1,62 +1,17 @@
+// These open the page in a tab that has a GPU, and look in the picture for each kind of thing.
 import shading { Vec2, vec2 }
-import test_tabs { BrowserTab, TestColor, css, open_blank_tab, wait }
+import test_tabs { BrowserTab, TestColor, css, wait }
+import ./looking {
+  brightness, color_on_grid, color_on_map, first_land, first_town, is_asphalt, is_blue, is_green,
+  is_red, is_yellow, look_at_time, open_town,
+}
 import ./rules/commutes
-import ./rules/founding
 import ./rules/plan { Plan }
 import ./rules/town { Level, hour, minute }
 import ./scene/houses
-import ./scene/trees
-import ./scene/camera { Camera }
-import ./scene/land { Land }
-import ./state/district { first_seed }
+import ./scene/scenery { Scenery }
 
 with test_tabs
-
-const first_town = founding.found(first_seed)
-const first_land = Land { river: first_town.river }
-
-// The GPU is drawn in software, so it only draws when a test is about to look.
-fn open_town() -> BrowserTab {
-  tab = open_blank_tab()
-  tab.add_gpu()
-  tab.resize(1100, 760)
-  tab.set_gpu_drawing(false)
-  tab.visit("/")
-  wait(100ms)
-  tab.click("Pause")
-  tab
-}
-
-fn look_at_time(tab: BrowserTab, time: Int) {
-  tab.type("Time of day", "{time / minute * minute}")
-  redraw(tab)
-}
-
-fn redraw(tab: BrowserTab) {
-  tab.set_gpu_drawing(true)
-  wait(40ms)
-  tab.set_gpu_drawing(false)
-}
-
-fn pixel_of(tab: BrowserTab, on_map: Vec2) -> (F64, F64) {
-  box = tab.bounding_box(css("canvas"))
-  Camera { width: box.width, height: box.height }.to_pixels(on_map)
-}
-
-fn color_on_map(tab: BrowserTab, on_map: Vec2) -> TestColor {
-  (x, y) = pixel_of(tab, on_map)
-  tab.color_at(css("canvas"), x, y)
-}
-
-fn color_on_grid(tab: BrowserTab, x: F32, y: F32) -> TestColor {
-  color_on_map(tab, first_land.to_map(vec2(x, y)))
-}
-
-fn is_asphalt(color: TestColor) -> Bool { max(color.r, max(color.g, color.b)) < 85 }
-
-fn is_green(color: TestColor) -> Bool { color.g > color.r and color.g > color.b + 15 }
-
-fn is_blue(color: TestColor) -> Bool { color.b > color.r + 40 and color.b > color.g }
 
 test "the map has fields, a river, and roads where the town has them" {
   set_time_limit(2m)
@@ -66,10 +21,6 @@ test "the map has fields, a river, and roads where the town has them" {
   expect is_green(color_on_grid(tab, 1.5, 6.5))
   expect first_town.river.distance(vec2(11.6, 4)) < -0.15 and is_blue(color_on_grid(tab, 11.6, 4))
 }
-
-fn brightness(color: TestColor) -> Int { color.r + color.g + color.b }
-
-fn is_red(color: TestColor) -> Bool { color.r > color.g + 50 and color.r > color.b + 50 }
 
 fn first_child(level: Level) -> Int {
   first_town.children.find_where(child => child.level == level) else panic("every age is there")
@@ -115,7 +66,8 @@ test "the teenagers' neighborhood is shaded darker than the little ones', who wa
 test "the fields and the trees brighten as the sun comes up" {
   set_time_limit(2m)
   tab = open_town()
-  woods = trees.all(first_town, first_land)
+  scene = Scenery(Plan(first_town))
+  woods = scene.trees.items()
   tree = woods.min_by(tree => (tree.at - vec2(1, 6)).length()) else panic("there are trees")
   look_at_time(tab, 6 * hour)
   (dark_field, dark_tree) = (color_on_grid(tab, 1.5, 6.5), color_on_map(tab, tree.at))
@@ -123,6 +75,38 @@ test "the fields and the trees brighten as the sun comes up" {
   (field, crown) = (color_on_grid(tab, 1.5, 6.5), color_on_map(tab, tree.at))
   expect 2 * dark_field.g < field.g and 2 * dark_tree.g < crown.g
   expect crown.b < field.b - 10
+}
+
+test "every bus is drawn where its journey has got to, and the spare ones are at the depot" {
+  set_time_limit(2m)
+  tab = open_town()
+  scene = Scenery(Plan(first_town))
+  look_at_time(tab, 7 * hour + 45 * minute)
+  buses = scene.buses_at(7.75 * 3600)
+  expect buses.count(bus => bus.is_out) == 11 and buses.count(bus => bus.at.x < -0.3) == 16
+  for bus in buses {
+    expect is_yellow(color_on_map(tab, bus.at + bus.heading * 0.195))
+  }
+
+  // The stripe on a bus that's half full has the color of the middle school that it's bound for.
+  loaded = buses.first_where(bus => bus.load >= 0.5 and bus.stripe.b > 0.9) else panic("one is")
+  expect is_blue(color_on_map(tab, loaded.at - loaded.heading * 0.14))
+}
+
+test "a yellow loop appears behind a bus with children aboard, and fades afterward" {
+  set_time_limit(2m)
+  tab = open_town()
+  scene = Scenery(Plan(first_town))
+  loaded = scene.trails.items().filter(piece => piece.is_loaded)
+  piece = loaded[4]
+  passed = piece.ends.to_int_clamped()
+  var seen = List<TestColor>()
+  for time in [6 * hour, passed + 3 * minute, 9 * hour + 40 * minute] {
+    look_at_time(tab, time)
+    seen.push(color_on_map(tab, piece.to))
+  }
+
+  expect seen.map(is_yellow) == [false, true, false] and seen[2].r > seen[0].r
 }
 
 test "the clock runs, stops while it's paused, and starts the morning again at ten" {

@@ -3,7 +3,7 @@ import ./atlas { Atlas }
 import ./grid { Junction }
 import ./town { minute }
 
-pub const seats = 24
+pub const seats = 20
 pub const boarding_seconds = 12
 
 // A child who lives too far away for the ride limit still needs a seat. That child's ride may take

@@ -18,9 +18,9 @@ test "a bus starts at the far end, and picks up on its way in" {
   expect route.seconds == 306
 }
 
-test "the twenty-fifth child needs a second bus" {
-  expect routes_from(List.filled(24, 3), 30 * minute).size == 1
-  expect routes_from(List.filled(25, 3), 30 * minute).map(route => route.pickups.size) == [24, 1]
+test "the twenty-first child needs a second bus" {
+  expect routes_from(List.filled(20, 3), 30 * minute).size == 1
+  expect routes_from(List.filled(21, 3), 30 * minute).map(route => route.pickups.size) == [20, 1]
 }
 
 test "a bus passes a child by if stopping would make a ride too long" {

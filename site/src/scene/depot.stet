@@ -47,6 +47,7 @@ pub fn Depot.add_bays(self, under: Rgb, on_grid: Vec2, light: Rgb, stage: Stage)
   from_first = offset.y.abs() - first_bay + bay_width / 2
   outside = max(@lot_distance(on_grid) + 0.04, max(0.2 - offset.x.abs(), -from_first - 0.01))
   to_line = (0.5 - (fract(from_first / bay_width) - 0.5).abs()) * bay_width
-  surface = (if offset.y > 0 { spare_asphalt } else { asphalt }).mix(paint, stage.cover(to_line - 0.008))
+  surface =
+    (if offset.y > 0 { spare_asphalt } else { asphalt }).mix(paint, stage.cover(to_line - 0.008))
   under.mix(surface * light.max(stage.floodlight() * 0.8), stage.cover(outside))
 }

@@ -1,18 +1,23 @@
 // Draws one frame. The first passes make textures that the ground reads, and the last pass draws
 // everything from the ground up.
 import browser
+import gpu { Buffer }
 import graphics { Fragment, Frame, RenderPass, Texture }
 import shading { Camera2d, Rgb, black, transparent }
+import ./buses { Bus }
+import ./trails
 import ./ground
 import ./scenery { Scenery }
 import ./stage { Stage }
 import ./streets
 
-data Layers { shade: Texture, lights: Texture }
+data Layers { shade: Texture, lights: Texture, trails: Texture }
 
 pub fn draw(canvas: HTMLCanvasElement, scenery: Scenery, view: Camera2d, time: F32, beat: F32) {
   var frame = Frame(canvas)
   stage = Stage(scenery.land, time, beat, view.size.y / F32(frame.height))
+
+  buses = Buffer.of(scenery.buses_at(time))
 
   // These layers are soft, so they can be small.
   (width, height) = (frame.width.ceil_div(3), frame.height.ceil_div(3))
@@ -28,36 +33,46 @@ pub fn draw(canvas: HTMLCanvasElement, scenery: Scenery, view: Camera2d, time: F
 
   lights = frame.render_to_texture(width, height, transparent, (edit pass) => {
     pass.camera = view
-    draw_lights(edit pass, scenery, stage)
+    draw_lights(edit pass, scenery, buses, stage)
   })
 
-  layers = Layers { shade, lights }
+  loops = frame.render_to_texture(frame.width, frame.height, transparent, (edit pass) => {
+    pass.camera = view
+    stage.draw(edit pass, scenery.trails, blend: :max)
+  })
+
+  layers = Layers { shade, lights, trails: loops }
   frame.render_to_screen(black, (edit pass) => {
     pass.camera = view
     pass.fill(pixel => ground_at(pixel, scenery, layers, stage))
-    draw_town(edit pass, scenery, stage)
+    draw_town(edit pass, scenery, buses, stage)
   })
 }
 
-fn draw_lights(edit pass: RenderPass, scenery: Scenery, stage: Stage) {
+fn draw_lights(edit pass: RenderPass, scenery: Scenery, buses: Buffer<Bus>, stage: Stage) {
   stage.shine(edit pass, scenery.lamps)
   stage.shine(edit pass, scenery.houses)
+  stage.shine(edit pass, buses)
 }
 
 fn ground_at(pixel: Fragment, scenery: Scenery, layers: Layers, stage: Stage) -> Rgb {
   on_grid = stage.land.to_grid(pixel.position_2d())
   glow = pixel.sample(layers.lights, pixel.uv).rgb()
   light = stage.daylight + glow * 2
-  curb = streets.distance(scenery.crossings.items(), on_grid)
+  curb =
+    min(streets.distance(scenery.crossings.items(), on_grid), scenery.depot.curb_distance(on_grid))
 
   var color = ground.fields(stage, on_grid) * light
   color = ground.add_waking(color, pixel.sample(layers.shade, pixel.uv), stage)
   color = ground.add_river(color, on_grid, light, stage)
-  ground.add_road(color, curb, on_grid, light, stage) + glow * 0.25
+  color = ground.add_road(color, curb, on_grid, light, stage)
+  color = scenery.depot.add_bays(color, on_grid, light, stage)
+  trails.add_to(color + glow * 0.25, pixel.sample(layers.trails, pixel.uv), stage)
 }
 
-fn draw_town(edit pass: RenderPass, scenery: Scenery, stage: Stage) {
+fn draw_town(edit pass: RenderPass, scenery: Scenery, buses: Buffer<Bus>, stage: Stage) {
   stage.draw(edit pass, scenery.shadows, blend: :multiply)
   stage.draw(edit pass, scenery.trees)
   stage.draw(edit pass, scenery.houses)
+  stage.draw(edit pass, buses)
 }

@@ -2,7 +2,14 @@
 // shaders animate it from the time of day alone.
 import gpu { Buffer }
 import shading { vec2 }
+import ../rules/bells
 import ../rules/commutes
+import ../rules/grid { place_of }
+import ./buses { Bus }
+import ./depot { Depot }
+import ./journeys { Journey }
+import ./paths { Path }
+import ./trails { Piece }
 import ../rules/plan { Plan }
 import ./houses { House }
 import ./land { Land }
@@ -11,7 +18,12 @@ import ./streets { Crossing }
 import ./trees { Tree }
 
 pub data Scenery {
+  plan: Plan,
   land: Land,
+  depot: Depot,
+  journeys: List<Journey>,
+  spare_count: Size,
+  trails: Buffer<Piece>,
   crossings: Buffer<Crossing>,
   lamps: Buffer<Lamp>,
   houses: Buffer<House>,
@@ -23,15 +35,36 @@ pub fn Scenery.new(plan: Plan) -> Scenery {
   town = plan.town
   land = Land { river: town.river }
   homes = houses.all(town.children, commutes.of(plan), land)
-  woods = trees.all(town, land)
+  spare_count = bells.spare_buses(plan)
+  depot = Depot {
+    gate: place_of(town.depot),
+    working_count: F32(plan.duties.size),
+    spare_count: F32(spare_count),
+  }
+
+  journeys = List.filled_by(plan.duties.size, bus => Journey(plan, bus, depot))
+  woods = trees.all(town, depot, land)
   shadows = homes.map(house => Shadow { at: house.at + vec2(0, 0.04), radius: 0.11 })
     + woods.map(tree => Shadow { at: tree.at + vec2(0, 0.04), radius: tree.radius })
   Scenery {
+    plan,
     land,
+    depot,
+    spare_count,
+    trails: Buffer.of(journeys.flat_map(journey => trails.pieces_of(journey, land))),
+    journeys,
     crossings: Buffer.of(streets.crossings(town.roads)),
     lamps: Buffer.of(lighting.lamps(town.roads, land)),
     houses: Buffer.of(homes),
     trees: Buffer.of(woods),
     shadows: Buffer.of(shadows),
   }
+}
+
+pub fn Scenery.buses_at(self, time: F32) -> List<Bus> {
+  spares = List.filled_by(
+    @spare_count,
+    bay => Bus.on_path(Path { points: @depot.way_out(:spare, bay) }, 0, @land),
+  )
+  spares + @journeys.map(journey => Bus.on_journey(journey, time, @plan, @land))
 }

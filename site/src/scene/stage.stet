@@ -29,7 +29,7 @@ const morning = rgb(0.88, 0.92, 0.85)
 
 pub fn Stage.new(land: Land, time: F32, beat: F32, pixel: F32) -> Stage {
   // In the last minutes the light fades back to night, ready for the next morning.
-  hours = mix(time / 3600, 6, ending(time))
+  hours = mix(time / 3600, 6, ending_at(time))
   daylight = night
     .mix(first_light, smoothstep(6.1, 7.2, hours))
     .mix(sunrise, smoothstep(7.15, 8.0, hours))
@@ -39,7 +39,9 @@ pub fn Stage.new(land: Land, time: F32, beat: F32, pixel: F32) -> Stage {
 }
 
 // This rises from 0.0 to 1.0 as the morning ends.
-pub fn ending(time: F32) -> F32 { smoothstep(F32(day_ends) - 900, F32(day_ends), time) }
+pub fn Stage.ending(self) -> F32 { ending_at(@time) }
+
+fn ending_at(time: F32) -> F32 { smoothstep(F32(day_ends) - 900, F32(day_ends), time) }
 
 // How much of a pixel a shape covers, given the distance to its edge, which is negative inside.
 pub fn Stage.cover(self, distance: F32) -> F32 { smoothstep(@pixel * 0.7, @pixel * -0.7, distance) }

@@ -3,6 +3,7 @@ import graphics { Fragment }
 import shading { Quad, Rgb, Rgba, Vec2, noise, random, rgb, sin, smoothstep, transparent, vec2 }
 import ../rules/grid { columns, place_of, rows }
 import ../rules/town { Town, lots_per_junction }
+import ./depot { Depot }
 import ./houses { lot_offset }
 import ./land { Land }
 import ./stage { Figure, Stage }
@@ -17,7 +18,7 @@ const autumn_leaf = rgb(0.55, 0.24, 0.04)
 pub data Tree { at: Vec2, radius: F32, color: Rgb }
 
 // A tree only ever stands on a lot, so no road can run through one.
-pub fn all(town: Town, land: Land) -> List<Tree> {
+pub fn all(town: Town, depot: Depot, land: Land) -> List<Tree> {
   homes = Set.of(town.children.map(child => (child.home, child.lot)))
   var trees = List<Tree>()
   for row in -margin..rows + margin {
@@ -26,7 +27,7 @@ pub fn all(town: Town, land: Land) -> List<Tree> {
         on_grid = vec2(F32(column), F32(row)) + lot_offset(lot) * 1.1
         tree = grow(on_grid, (row * 100 + column) * 40 + lot * 10, land) else continue
         is_home = grid.junction_at(column, row) is some(home) and homes.has((home, lot))
-        if not is_home and not is_cleared(on_grid, town) { trees.push(tree) }
+        if not is_home and not is_cleared(on_grid, town, depot) { trees.push(tree) }
       }
     }
   }
@@ -46,8 +47,9 @@ fn grow(on_grid: Vec2, seed: Int, land: Land) -> Tree? {
   Tree { at: land.to_map(on_grid + wander), radius: 0.12 + random(seed + 5) * 0.09, color: leaf }
 }
 
-fn is_cleared(on_grid: Vec2, town: Town) -> Bool {
-  town.schools.any(school => (place_of(school.site) - on_grid).length() < 0.6)
+fn is_cleared(on_grid: Vec2, town: Town, depot: Depot) -> Bool {
+  depot.curb_distance(on_grid) < 0.2
+    or town.schools.any(school => (place_of(school.site) - on_grid).length() < 0.6)
 }
 
 pub Tree is Figure {

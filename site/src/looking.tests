@@ -1,0 +1,62 @@
+// Helpers for tests that open the page and look at its map.
+import shading { Vec2, vec2 }
+import test_tabs { BrowserTab, TestColor, css, open_blank_tab, wait }
+import ./rules/founding
+import ./rules/town { minute }
+import ./scene/camera { Camera }
+import ./scene/land { Land }
+import ./state/district { first_seed }
+
+pub const first_town = founding.found(first_seed)
+pub const first_land = Land { river: first_town.river }
+
+// The GPU is drawn in software, so it only draws when a test is about to look.
+pub fn open_town() -> BrowserTab {
+  tab = open_blank_tab()
+  tab.add_gpu()
+  tab.resize(1300, 800)
+  tab.set_gpu_drawing(false)
+  tab.visit("/")
+  wait(100ms)
+  tab.click("Pause")
+  tab
+}
+
+pub fn redraw(tab: BrowserTab) {
+  tab.set_gpu_drawing(true)
+  wait(40ms)
+  tab.set_gpu_drawing(false)
+}
+
+pub fn look_at_time(tab: BrowserTab, time: Int) {
+  tab.type("Time of day", "{time / minute * minute}")
+  redraw(tab)
+}
+
+pub fn pixel_of(tab: BrowserTab, on_map: Vec2) -> (F64, F64) {
+  box = tab.bounding_box(css("canvas"))
+  Camera { width: box.width, height: box.height }.to_pixels(on_map)
+}
+
+pub fn color_on_map(tab: BrowserTab, on_map: Vec2) -> TestColor {
+  (x, y) = pixel_of(tab, on_map)
+  tab.color_at(css("canvas"), x, y)
+}
+
+pub fn color_on_grid(tab: BrowserTab, x: F32, y: F32) -> TestColor {
+  color_on_map(tab, first_land.to_map(vec2(x, y)))
+}
+
+pub fn brightness(color: TestColor) -> Int { color.r + color.g + color.b }
+
+pub fn is_asphalt(color: TestColor) -> Bool { max(color.r, max(color.g, color.b)) < 85 }
+
+pub fn is_red(color: TestColor) -> Bool { color.r > color.g + 50 and color.r > color.b + 50 }
+
+pub fn is_green(color: TestColor) -> Bool { color.g > color.r and color.g > color.b + 15 }
+
+pub fn is_blue(color: TestColor) -> Bool { color.b > color.r + 40 and color.b > color.g }
+
+pub fn is_yellow(color: TestColor) -> Bool {
+  color.r > 200 and color.g > 160 and color.b < color.g - 40
+}
