@@ -12,3 +12,9 @@ main { display: grid; grid-template-rows: 1fr auto; height: 100dvh; }
 .transport { display: grid; align-content: center; justify-items: center; gap: 0.3rem; }
 .time { margin: 0; font-size: 2rem; font-weight: 650; font-variant-numeric: tabular-nums; }
 .chart input { width: 100%; }
+
+.label { position: absolute; translate: 0 -50%; margin: 0; padding: 0.05rem 0.45rem; border-radius: 0.4rem; background: #0d1026d0; font-size: 0.78rem; white-space: nowrap; pointer-events: none; }
+.yellow { color: #ffc520; }
+.level-elementary { color: #4fd69c; }
+.level-middle { color: #4db4ff; }
+.level-high { color: #ff6b5e; }

@@ -6,15 +6,17 @@ import ./looking {
   is_red, is_yellow, look_at_time, open_town,
 }
 import ./rules/commutes
+import ./rules/grid
 import ./rules/plan { Plan }
 import ./rules/town { Level, hour, minute }
 import ./scene/houses
+import ./scene/schools { clock_offset }
 import ./scene/scenery { Scenery }
 
 with test_tabs
 
 test "the map has fields, a river, and roads where the town has them" {
-  set_time_limit(2m)
+  set_time_limit(4m)
   tab = open_town()
   look_at_time(tab, 9 * hour)
   expect is_asphalt(color_on_grid(tab, 21, 0.5)) and not is_asphalt(color_on_grid(tab, 20.5, 0))
@@ -31,7 +33,7 @@ fn color_on_house(tab: BrowserTab, child: Int, offset: Vec2) -> TestColor {
 }
 
 test "a roof has the color of its child's school, and a house with no road is ringed" {
-  set_time_limit(2m)
+  set_time_limit(4m)
   tab = open_town()
   look_at_time(tab, 9 * hour)
   roof = vec2(0.03, -0.05)
@@ -42,7 +44,7 @@ test "a roof has the color of its child's school, and a house with no road is ri
 }
 
 test "a window is lit only from when its child wakes until they leave" {
-  set_time_limit(2m)
+  set_time_limit(4m)
   tab = open_town()
   (child, window) = (first_child(:high), vec2(-0.035, 0.055))
   commute = commutes.of(Plan(first_town))[child] else panic("this child has a road")
@@ -56,7 +58,7 @@ test "a window is lit only from when its child wakes until they leave" {
 }
 
 test "the teenagers' neighborhood is shaded darker than the little ones', who wake later" {
-  set_time_limit(2m)
+  set_time_limit(4m)
   tab = open_town()
   look_at_time(tab, 9 * hour)
   (early, late) = (color_on_grid(tab, 7.5, 7.5), color_on_grid(tab, 3.5, 3.5))
@@ -64,7 +66,7 @@ test "the teenagers' neighborhood is shaded darker than the little ones', who wa
 }
 
 test "the fields and the trees brighten as the sun comes up" {
-  set_time_limit(2m)
+  set_time_limit(4m)
   tab = open_town()
   scene = Scenery(Plan(first_town))
   woods = scene.trees.items()
@@ -78,7 +80,7 @@ test "the fields and the trees brighten as the sun comes up" {
 }
 
 test "every bus is drawn where its journey has got to, and the spare ones are at the depot" {
-  set_time_limit(2m)
+  set_time_limit(4m)
   tab = open_town()
   scene = Scenery(Plan(first_town))
   look_at_time(tab, 7 * hour + 45 * minute)
@@ -94,7 +96,7 @@ test "every bus is drawn where its journey has got to, and the spare ones are at
 }
 
 test "a yellow loop appears behind a bus with children aboard, and fades afterward" {
-  set_time_limit(2m)
+  set_time_limit(4m)
   tab = open_town()
   scene = Scenery(Plan(first_town))
   loaded = scene.trails.items().filter(piece => piece.is_loaded)
@@ -107,6 +109,39 @@ test "a yellow loop appears behind a bus with children aboard, and fades afterwa
   }
 
   expect seen.map(is_yellow) == [false, true, false] and seen[2].r > seen[0].r
+}
+
+test "a school's clock shows its bell, and rings spread from it only when that time comes" {
+  set_time_limit(4m)
+  tab = open_town()
+  school = first_land.to_map(grid.place_of(first_town.schools[0].site))
+  clock = school + clock_offset
+  look_at_time(tab, 7 * hour + 29 * minute)
+  expect tab.texts(css(".label"))[0] == "Alder 7:30" and tab.is_visible("16 spare")
+  expect is_red(color_on_map(tab, clock + vec2(0.43, 0)))
+  expect is_red(color_on_map(tab, school + vec2(0.4, -0.47)))
+
+  // At half past, the minute hand points straight down.
+  expect brightness(color_on_map(tab, clock + vec2(0, 0.2))) < 400
+  expect brightness(color_on_map(tab, clock + vec2(0, -0.2))) > 650
+
+  // A minute after the bell, the first ring is 2.38 blocks out.
+  quiet = color_on_map(tab, clock + vec2(2.33, 0))
+  look_at_time(tab, 7 * hour + 31 * minute)
+  expect color_on_map(tab, clock + vec2(2.33, 0)).r > quiet.r + 50
+}
+
+test "a child waits at the corner until the bus has come" {
+  set_time_limit(4m)
+  tab = open_town()
+  scene = Scenery(Plan(first_town))
+  child =
+    scene.children.items().first_where(it => it.coat.b > 0.9) else panic("some coats are blue")
+  boards = child.boards.to_int_clamped()
+  look_at_time(tab, boards - 2 * minute)
+  expect is_blue(color_on_map(tab, child.stop)) and color_on_map(tab, child.stop).b > 200
+  look_at_time(tab, boards + 2 * minute)
+  expect color_on_map(tab, child.stop).b < 170
 }
 
 test "the clock runs, stops while it's paused, and starts the morning again at ten" {

@@ -24,7 +24,7 @@ pub fn open_town() -> BrowserTab {
 
 pub fn redraw(tab: BrowserTab) {
   tab.set_gpu_drawing(true)
-  wait(40ms)
+  wait(20ms)
   tab.set_gpu_drawing(false)
 }
 

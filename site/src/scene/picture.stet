@@ -52,6 +52,7 @@ pub fn draw(canvas: HTMLCanvasElement, scenery: Scenery, view: Camera2d, time: F
 fn draw_lights(edit pass: RenderPass, scenery: Scenery, buses: Buffer<Bus>, stage: Stage) {
   stage.shine(edit pass, scenery.lamps)
   stage.shine(edit pass, scenery.houses)
+  stage.shine(edit pass, scenery.schools)
   stage.shine(edit pass, buses)
 }
 
@@ -74,5 +75,8 @@ fn draw_town(edit pass: RenderPass, scenery: Scenery, buses: Buffer<Bus>, stage:
   stage.draw(edit pass, scenery.shadows, blend: :multiply)
   stage.draw(edit pass, scenery.trees)
   stage.draw(edit pass, scenery.houses)
+  stage.draw(edit pass, scenery.children)
   stage.draw(edit pass, buses)
+  stage.draw(edit pass, scenery.peals)
+  stage.draw(edit pass, scenery.schools)
 }

@@ -6,6 +6,8 @@ import ../rules/bells
 import ../rules/commutes
 import ../rules/grid { place_of }
 import ./buses { Bus }
+import ./children { Walker }
+import ./schools { Peal, Schoolhouse }
 import ./depot { Depot }
 import ./journeys { Journey }
 import ./paths { Path }
@@ -28,13 +30,18 @@ pub data Scenery {
   lamps: Buffer<Lamp>,
   houses: Buffer<House>,
   trees: Buffer<Tree>,
+  schools: Buffer<Schoolhouse>,
+  peals: Buffer<Peal>,
+  children: Buffer<Walker>,
   shadows: Buffer<Shadow>,
 }
 
 pub fn Scenery.new(plan: Plan) -> Scenery {
   town = plan.town
   land = Land { river: town.river }
-  homes = houses.all(town.children, commutes.of(plan), land)
+  mornings = commutes.of(plan)
+  homes = houses.all(town.children, mornings, land)
+  schoolhouses = town.schools.map(school => Schoolhouse.of(school, land)).sorted_by(it => it.at.y)
   spare_count = bells.spare_buses(plan)
   depot = Depot {
     gate: place_of(town.depot),
@@ -57,6 +64,9 @@ pub fn Scenery.new(plan: Plan) -> Scenery {
     lamps: Buffer.of(lighting.lamps(town.roads, land)),
     houses: Buffer.of(homes),
     trees: Buffer.of(woods),
+    peals: Buffer.of(schoolhouses.map(school => Peal { school })),
+    schools: Buffer.of(schoolhouses),
+    children: Buffer.of(children.all(town, mornings, land)),
     shadows: Buffer.of(shadows),
   }
 }

@@ -24,8 +24,8 @@ pub data Stage {
 
 const night = rgb(0.05, 0.085, 0.3)
 const first_light = rgb(0.11, 0.19, 0.5)
-const sunrise = rgb(0.72, 0.52, 0.42)
-const morning = rgb(0.88, 0.92, 0.85)
+const sunrise = rgb(0.95, 0.68, 0.52)
+const morning = rgb(0.95, 1.0, 0.9)
 
 pub fn Stage.new(land: Land, time: F32, beat: F32, pixel: F32) -> Stage {
   // In the last minutes the light fades back to night, ready for the next morning.

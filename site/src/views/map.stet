@@ -8,6 +8,7 @@ import ../scene/scenery { Scenery }
 import ../state/district
 import ../state/morning
 import ../state/viewport
+import ./labels { Labels }
 
 var screen: HTMLCanvasElement? = none
 var has_gpu: Bool? = none
@@ -50,6 +51,7 @@ pub view TownMap() {
       on.pointercancel={@pointers.cancel(event)}
       on.wheel.prevent={viewport.follow(gestures.wheel(event, always_zooms: true))}
     ></canvas>
+    if @has_gpu == true { <Labels/> }
     if @has_gpu == false {
       <p class="no-gpu">"The map needs a browser that has WebGPU."</p>
     }

@@ -1,0 +1,30 @@
+// The words on the map. They're ordinary text over the canvas, so that they stay sharp.
+import shading { Vec2, vec2 }
+import ../rules/grid { place_of }
+import ../rules/town { clock_text }
+import ../scene/land { Land }
+import ../scene/schools { clock_offset, clock_radius }
+import ../state/district
+import ../state/viewport
+
+pub view Labels() {
+  town = district.plan.town
+  land = Land { river: town.river }
+
+  for school in town.schools key school.name {
+    <Label at={land.to_map(place_of(school.site)) + clock_offset + vec2(clock_radius + 0.12, 0)}>
+      <span class="wide-only">"{school.name} "</span>
+      <b class="level-{school.level.name}">{clock_text(school.bell)}</b>
+    </Label>
+  }
+  <Label at={land.to_map(place_of(town.depot) + vec2(-0.45, 0.6))}>
+    <b class="yellow">"{district.spare_buses}"</b>
+    " spare"
+  </Label>
+}
+
+view Label(at: Vec2, children: view()) {
+  (x, y) = viewport.camera.to_pixels(at)
+
+  <p class="label" style.left="{x}px" style.top="{y}px">children()</p>
+}
