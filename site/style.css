@@ -1,20 +1,65 @@
 @import "stet/look";
-@palette { color: #ffc933; gray: cool }
+@palette { color: #ffc520; gray: cool }
 
-html, body { margin: 0; height: 100%; }
-main { display: grid; grid-template-rows: 1fr auto; height: 100dvh; }
+:root { --font-size: 14px; --night: #0f1226; --line: #ffffff1c; }
+html, body { margin: 0; background: var(--night); }
 
-.map { position: relative; overflow: hidden; }
+main {
+  display: grid;
+  grid-template: "panel map" minmax(0, 1fr) "panel timeline" auto / 21rem minmax(0, 1fr);
+  height: 100dvh;
+  background: var(--night);
+}
+
+/* These match scene/colors.stet. */
+.yellow { color: #ffc520; }
+.level-elementary { --level: #4fd69c; color: #4fd69c; }
+.level-middle { --level: #4db4ff; color: #4db4ff; }
+.level-high { --level: #ff6b5e; color: #ff6b5e; }
+.waking { background: linear-gradient(90deg, #272a86, #62459f, #b0648f, #e39a8c, #f6dfc4); }
+
+/* The map */
+.map { grid-area: map; position: relative; overflow: hidden; }
 .map canvas { position: absolute; inset: 0; width: 100%; height: 100%; touch-action: none; }
 .no-gpu { position: absolute; inset: 40% 1rem auto; text-align: center; }
+.label {
+  position: absolute;
+  translate: 0 -50%;
+  margin: 0;
+  padding: 0.05rem 0.45rem;
+  border-radius: 0.4rem;
+  background: #0f1226d8;
+  font-size: 0.78rem;
+  white-space: nowrap;
+  pointer-events: none;
+}
 
-.timeline { display: grid; grid-template-columns: auto 1fr; gap: 1.25rem; padding: 0.6rem 1.5rem 0.6rem 1rem; }
+/* The panel */
+.panel { grid-area: panel; overflow-y: auto; padding: 1rem 1.1rem; border-right: 1px solid var(--line); }
+.panel h1 { margin: 0; font: 700 1.4rem Georgia, "DejaVu Serif", serif; }
+.panel section, .ride-limit { margin-top: 0.8rem; padding-top: 0.8rem; border-top: 1px solid var(--line); }
+.panel p { margin: 0; }
+.fleet p { display: flex; align-items: center; gap: 0.7rem; }
+.fleet strong { font-size: 3.2rem; line-height: 1; font-variant-numeric: tabular-nums; }
+.fleet b { display: block; font-size: 1.1rem; }
+.pips { display: flex; flex-wrap: wrap; gap: 3px; margin-top: 0.5rem; color: #4a5170; }
+.pips svg { width: 18px; height: 18px; }
+.figures { display: flex; justify-content: space-between; margin: 0; }
+.figures dt { color: var(--muted-foreground); font-size: 0.8rem; }
+.figures dd { margin: 0; font-size: 1.25rem; font-weight: 650; font-variant-numeric: tabular-nums; }
+.waking { display: flex; justify-content: space-between; margin: 0.5rem 0; padding: 0 0.5rem; border-radius: 0.3rem; font-size: 0.75rem; font-weight: 600; }
+.waking :nth-child(2) { margin-right: 2.2rem; }
+.waking :last-child { color: var(--night); }
+.seats { font-size: 0.8rem; }
+.slider { display: grid; grid-template-columns: 6.4rem 1fr 3.2rem; align-items: center; gap: 0.4rem; min-height: 2.1rem; }
+.slider span { color: var(--foreground); line-height: 1.1; }
+.slider small { display: block; color: var(--muted-foreground); font-size: 0.7rem; }
+.slider b { text-align: right; white-space: nowrap; font-variant-numeric: tabular-nums; }
+.slider input { width: 100%; color: inherit; accent-color: currentColor; --primary: var(--level, #ffc520); --primary-text: var(--primary); }
+.bells .row { margin-top: 0.6rem; }
+
+/* The timeline */
+.timeline { grid-area: timeline; display: grid; grid-template-columns: auto 1fr; gap: 1.25rem; padding: 0.6rem 1.5rem 0.6rem 1rem; }
 .transport { display: grid; align-content: center; justify-items: center; gap: 0.3rem; }
 .time { margin: 0; font-size: 2rem; font-weight: 650; font-variant-numeric: tabular-nums; }
 .chart input { width: 100%; }
-
-.label { position: absolute; translate: 0 -50%; margin: 0; padding: 0.05rem 0.45rem; border-radius: 0.4rem; background: #0d1026d0; font-size: 0.78rem; white-space: nowrap; pointer-events: none; }
-.yellow { color: #ffc520; }
-.level-elementary { color: #4fd69c; }
-.level-middle { color: #4db4ff; }
-.level-high { color: #ff6b5e; }

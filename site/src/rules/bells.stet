@@ -21,5 +21,3 @@ pub fn buses_needed(plan: Plan, bells: [Bell]) -> Size {
 pub fn buses_at_eight(plan: Plan) -> Size {
   buses_needed(plan, plan.town.schools.map(_ => Bell(eight_o_clock)))
 }
-
-pub fn spare_buses(plan: Plan) -> Size { max(buses_at_eight(plan) - plan.duties.size, 0) }

@@ -2,7 +2,7 @@
 // shaders animate it from the time of day alone.
 import gpu { Buffer }
 import shading { vec2 }
-import ../rules/bells
+import ../rules/summary { Summary }
 import ../rules/commutes
 import ../rules/grid { place_of }
 import ./buses { Bus }
@@ -42,7 +42,7 @@ pub fn Scenery.new(plan: Plan) -> Scenery {
   mornings = commutes.of(plan)
   homes = houses.all(town.children, mornings, land)
   schoolhouses = town.schools.map(school => Schoolhouse.of(school, land)).sorted_by(it => it.at.y)
-  spare_count = bells.spare_buses(plan)
+  spare_count = Summary.of(plan).spare_buses()
   depot = Depot {
     gate: place_of(town.depot),
     working_count: F32(plan.duties.size),

@@ -1,10 +1,70 @@
-// The town that's being planned, and its plan.
-import ../rules/bells
+// The town that's being planned, its plan, and the earlier towns that Undo goes back to.
+import extra/undo { History }
 import ../rules/founding
 import ../rules/plan { Plan }
+import ../rules/summary { Summary }
+import ../rules/town { Bell, RideMinutes, Town, eight_o_clock }
 
 pub const first_seed = 1
 
 pub var plan = Plan(founding.found(first_seed))
 
-pub live spare_buses = bells.spare_buses(@plan)
+// This goes up with each new plan, which is quicker to notice than comparing plans.
+pub var revision = 0
+
+// The town as it was before the drag that's under way, if there is one.
+pub var settled = founding.found(first_seed)
+
+var history = History<Town>.new(max_steps: 200)
+var seed = first_seed
+
+pub live figures = Summary.of(@plan)
+pub live can_undo = @history.can_undo()
+pub live can_redo = @history.can_redo()
+
+// Plans for this town at once. However many are tried out, `settle` makes them one step to undo.
+pub fn try_out(take town: Town) {
+  if town == @plan.town { return }
+  @plan = Plan(town)
+  @revision += 1
+}
+
+pub fn settle() {
+  if @settled != @plan.town { @history.record(replace(edit @settled, @plan.town)) }
+}
+
+pub fn change_to(take town: Town) {
+  try_out(town)
+  settle()
+}
+
+pub fn undo_change() {
+  settle()
+  @history.undo(edit @settled)
+  try_out(@settled)
+}
+
+pub fn redo_change() {
+  settle()
+  @history.redo(edit @settled)
+  try_out(@settled)
+}
+
+pub fn try_bell(school: Size, bell: Bell) {
+  var town = @plan.town
+  town.schools[school].bell = bell
+  try_out(town)
+}
+
+pub fn try_ride_limit(ride_limit: RideMinutes) { try_out(Town { ..@plan.town, ride_limit }) }
+
+pub fn start_all_at_eight() {
+  var town = @plan.town
+  for edit school in town.schools { school.bell = eight_o_clock }
+  change_to(town)
+}
+
+pub fn found_another() {
+  @seed += 1
+  change_to(founding.found(@seed))
+}

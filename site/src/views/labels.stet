@@ -18,7 +18,7 @@ pub view Labels() {
     </Label>
   }
   <Label at={land.to_map(place_of(town.depot) + vec2(-0.45, 0.6))}>
-    <b class="yellow">"{district.spare_buses}"</b>
+    <b class="yellow">"{district.figures.spare_buses()}"</b>
     " spare"
   </Label>
 }

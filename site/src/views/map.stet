@@ -30,9 +30,13 @@ task find_gpu {
 task draw {
   run while @has_gpu == true and @screen is some(canvas)
 
-  scenery = Scenery(district.plan)
+  var scenery = Scenery(district.plan), revision = district.revision
   loop {
     now = await Window.next_frame()
+    if revision != district.revision {
+      (scenery, revision) = (Scenery(district.plan), district.revision)
+    }
+
     graphics.resize_to_display(canvas)
     viewport.resize(F64(max(canvas.client_width, 1)), F64(max(canvas.client_height, 1)))
     picture.draw(canvas, scenery, viewport.camera.view(), F32(morning.time), F32(now / 1000.0))

@@ -1,0 +1,118 @@
+// The panel beside the map: what the plan costs, and the bells that it depends on.
+import icons { Icon }
+import ../rules/town {
+  RideMinutes, School, bell_step, clock_text, earliest_bell, latest_bell, minute, nearest_bell,
+}
+import ../state/district
+
+pub view Panel() {
+  <aside class="panel">
+    <h1>"Three Bells, " <span class="yellow">"One Bus"</span></h1>
+    <Fleet/>
+    <Children/>
+    <Bells/>
+    <RideLimit/>
+  </aside>
+}
+
+view Fleet() {
+  figures = district.figures
+
+  <section class="fleet" aria-label="Fleet">
+    <p role="status">
+      <strong class="yellow">"{figures.buses}"</strong>
+      <span>
+        <b>
+          "{if figures.buses == 1 { "bus" } else { "buses" }} for {district.plan.runs.size.with_noun("run", "runs")}"
+        </b>
+        <small class="muted">"{figures.buses_at_eight} if every school starts at eight"</small>
+      </span>
+    </p>
+    <div class="pips" aria-hidden="true">
+      for bus in 0..figures.buses + figures.spare_buses() {
+        <Icon name={icons.bus_front} class.yellow={bus < figures.buses}/>
+      }
+    </div>
+  </section>
+}
+
+view Children() {
+  figures = district.figures
+
+  <section aria-label="Children">
+    <dl class="figures">
+      <div><dt>"First alarm"</dt><dd>{figures.earliest_waking.map(clock_text) else "–"}</dd></div>
+      <div><dt>"Half are up by"</dt><dd>{figures.middle_waking.map(clock_text) else "–"}</dd></div>
+      <div>
+        <dt>"Longest ride"</dt>
+        <dd>{figures.longest_ride.map(ride => "{ride.ceil_div(minute)} min") else "–"}</dd>
+      </div>
+    </dl>
+    <div
+      class="waking"
+      role="img"
+      aria-label="A neighborhood is indigo if its children wake at six, rose at seven, and cream at eight"
+    >
+      <span>"Up at 6"</span><span>"7"</span><span>"8"</span>
+    </div>
+    <p class="seats muted">
+      "{figures.seated.with_noun("child has", "children have")} a seat."
+      if figures.stranded > 0 {
+        <span class="danger">
+          " {figures.stranded.with_noun("has", "have")} no road to school."
+        </span>
+      }
+    </p>
+  </section>
+}
+
+view Bells() {
+  <section class="bells" aria-label="Bells">
+    for number, school in district.plan.town.schools key school.name {
+      <BellSlider number={number} school={school}/>
+    }
+    if district.plan.town.schools.is_empty() {
+      <p class="muted">"There are no schools. Place one on the map."</p>
+    }
+    <div class="row">
+      <button on.click={district.start_all_at_eight()}>"All at eight"</button>
+    </div>
+  </section>
+}
+
+view BellSlider(number: Size, school: School) {
+  <div class="slider level-{school.level.name}">
+    <span>{school.name} " " <small>{school.level.label}</small></span>
+    <input
+      type="range"
+      aria-label="{school.name}'s bell"
+      aria-valuetext={clock_text(school.bell)}
+      min={earliest_bell}
+      max={latest_bell}
+      step={bell_step}
+      value={Int(school.bell)}
+      on.input={district.try_bell(number, nearest_bell(value))}
+      on.change={district.settle()}
+    />
+    <b>{clock_text(school.bell)}</b>
+  </div>
+}
+
+view RideLimit() {
+  limit = Int(district.plan.town.ride_limit)
+
+  <div class="slider ride-limit">
+    <span>"Ride limit"</span>
+    <input
+      type="range"
+      aria-label="Ride limit"
+      min="10"
+      max="45"
+      step="5"
+      value={limit}
+      on.input={district.try_ride_limit(RideMinutes.of(value) else return)}
+      on.change={district.settle()}
+    />
+    <b>"{limit} min"</b>
+  </div>
+}

@@ -1,0 +1,36 @@
+import test_tabs { BrowserTab, css, open_tab }
+import ../rules/town { hour }
+
+with test_tabs
+
+fn fleet(tab: BrowserTab) -> List<Text> { tab.texts(css(".fleet strong, .fleet b, .fleet small")) }
+
+test "the panel says what the first plan costs" {
+  tab = open_tab("/")
+  expect fleet(tab) == ["11", "buses for 27 runs", "27 if every school starts at eight"]
+  expect tab.count(css(".pips svg")) == 27 and tab.count(css(".pips .yellow")) == 11
+  expect tab.texts(css(".figures dd")) == ["6:08", "7:04", "30 min"]
+  expect tab.texts(css(".seats")) == ["482 children have a seat. 6 have no road to school."]
+  expect tab.texts(css(".bells b")) == ["7:30", "8:00", "8:00", "8:35", "8:35", "8:35"]
+}
+
+test "when every school starts at eight, each run needs its own bus" {
+  tab = open_tab("/")
+  tab.click("All at eight")
+  expect fleet(tab)[0] == "27" and tab.texts(css(".bells b")).all(bell => bell == "8:00")
+}
+
+test "an earlier bell frees buses, and wakes its children that much sooner" {
+  tab = open_tab("/")
+  tab.click("All at eight")
+  before = tab.texts(css(".figures dd"))[0]
+  tab.type("Alder's bell", "{7 * hour}")
+  expect tab.texts(css(".bells b"))[0] == "7:00" and fleet(tab)[0] == "19"
+  expect (before, tab.texts(css(".figures dd"))[0]) == ("6:38", "5:38")
+}
+
+test "a tighter ride limit takes more runs" {
+  tab = open_tab("/")
+  tab.type("Ride limit", "20")
+  expect fleet(tab)[1] == "buses for 32 runs" and tab.texts(css(".figures dd"))[2] == "20 min"
+}
