@@ -6,17 +6,22 @@ html, body { margin: 0; background: var(--night); }
 
 main {
   display: grid;
-  grid-template: "panel map" minmax(0, 1fr) "panel timeline" auto / 21rem minmax(0, 1fr);
+  grid-template: "panel toolbar" auto "panel map" minmax(0, 1fr) "panel timeline" auto / 21rem minmax(0, 1fr);
   height: 100dvh;
   background: var(--night);
 }
 
 /* These match scene/colors.stet. */
 .yellow { color: #ffc520; }
-.level-elementary { --level: #4fd69c; color: #4fd69c; }
-.level-middle { --level: #4db4ff; color: #4db4ff; }
-.level-high { --level: #ff6b5e; color: #ff6b5e; }
+.level-elementary { color: #4fd69c; }
+.level-middle { color: #4db4ff; }
+.level-high { color: #ff6b5e; }
 .waking { background: linear-gradient(90deg, #272a86, #62459f, #b0648f, #e39a8c, #f6dfc4); }
+
+/* The toolbar */
+.toolbar { grid-area: toolbar; display: flex; flex-wrap: wrap; justify-content: space-between; gap: 0.4rem; padding: 0.45rem 0.7rem; }
+.toolbar .actions { display: flex; }
+.toolbar [aria-pressed="true"] { box-shadow: inset 0 0 0 1.5px #ffc520; }
 
 /* The map */
 .map { grid-area: map; position: relative; overflow: hidden; }
@@ -31,6 +36,18 @@ main {
   background: #0f1226d8;
   font-size: 0.78rem;
   white-space: nowrap;
+  pointer-events: none;
+}
+
+.hint {
+  position: absolute;
+  inset: auto 4rem 0.5rem 0.6rem;
+  width: fit-content;
+  margin: 0;
+  padding: 0.15rem 0.7rem;
+  border-radius: 0.8rem;
+  background: #0f1226c0;
+  font-size: 0.85rem;
   pointer-events: none;
 }
 
@@ -55,7 +72,7 @@ main {
 .slider span { color: var(--foreground); line-height: 1.1; }
 .slider small { display: block; color: var(--muted-foreground); font-size: 0.7rem; }
 .slider b { text-align: right; white-space: nowrap; font-variant-numeric: tabular-nums; }
-.slider input { width: 100%; color: inherit; accent-color: currentColor; --primary: var(--level, #ffc520); --primary-text: var(--primary); }
+.slider input { width: 100%; }
 .bells .row { margin-top: 0.6rem; }
 
 /* The timeline */

@@ -60,3 +60,24 @@ pub fn is_blue(color: TestColor) -> Bool { color.b > color.r + 40 and color.b > 
 pub fn is_yellow(color: TestColor) -> Bool {
   color.r > 200 and color.g > 160 and color.b < color.g - 40
 }
+
+pub fn point_at(tab: BrowserTab, on_map: Vec2) {
+  (x, y) = pixel_of(tab, on_map)
+  tab.point_at(css("canvas"), x, y)
+}
+
+// Presses at the first place, moves through the rest, and lets go.
+pub fn drag_on_map(tab: BrowserTab, places: [Vec2]) {
+  point_at(tab, places[0])
+  tab.pointer_down()
+  for place in places[1..] { point_at(tab, place) }
+  tab.pointer_up()
+}
+
+pub fn drag_on_grid(tab: BrowserTab, places: [Vec2]) {
+  drag_on_map(tab, places.map(place => first_land.to_map(place)))
+}
+
+pub fn bells(tab: BrowserTab) -> List<Text> { tab.texts(css(".bells .slider b")) }
+
+pub fn seats(tab: BrowserTab) -> Text { tab.texts(css(".seats"))[0] }

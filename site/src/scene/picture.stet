@@ -7,17 +7,22 @@ import shading { Camera2d, Rgb, black, transparent }
 import ./buses { Bus }
 import ./trails
 import ./ground
+import ./marks { Mark }
 import ./scenery { Scenery }
 import ./stage { Stage }
 import ./streets
 
 data Layers { shade: Texture, lights: Texture, trails: Texture }
 
-pub fn draw(canvas: HTMLCanvasElement, scenery: Scenery, view: Camera2d, time: F32, beat: F32) {
-  var frame = Frame(canvas)
-  stage = Stage(scenery.land, time, beat, view.size.y / F32(frame.height))
+// The things that change from one frame to the next. `time` and `beat` are as in a Stage.
+pub data Shot { view: Camera2d, time: F32, beat: F32, buses: List<Bus>, marks: List<Mark> }
 
-  buses = Buffer.of(scenery.buses_at(time))
+pub fn draw(canvas: HTMLCanvasElement, scenery: Scenery, shot: Shot) {
+  var frame = Frame(canvas)
+  view = shot.view
+  stage = Stage(scenery.land, shot.time, shot.beat, view.size.y / F32(frame.height))
+
+  buses = Buffer.of(shot.buses)
 
   // These layers are soft, so they can be small.
   (width, height) = (frame.width.ceil_div(3), frame.height.ceil_div(3))
@@ -46,6 +51,7 @@ pub fn draw(canvas: HTMLCanvasElement, scenery: Scenery, view: Camera2d, time: F
     pass.camera = view
     pass.fill(pixel => ground_at(pixel, scenery, layers, stage))
     draw_town(edit pass, scenery, buses, stage)
+    stage.draw(edit pass, Buffer.of(shot.marks))
   })
 }
 

@@ -11,3 +11,7 @@ pub fn resize(width: F64, height: F64) {
 }
 
 pub fn follow(motion: Motion) { @camera.follow(motion) }
+
+pub fn zoom_by(scale: F64) {
+  follow(Motion { x: @camera.width / 2.0, y: @camera.height / 2.0, scale })
+}

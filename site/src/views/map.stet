@@ -3,11 +3,15 @@ import browser
 import gpu
 import graphics
 import extra/gestures
+import extra/zoomable/buttons { Buttons }
 import ../scene/picture
 import ../scene/scenery { Scenery }
 import ../state/district
 import ../state/morning
 import ../state/viewport
+import ../state/tools
+import ../scene/camera
+import ./cursor
 import ./labels { Labels }
 
 var screen: HTMLCanvasElement? = none
@@ -39,8 +43,35 @@ task draw {
 
     graphics.resize_to_display(canvas)
     viewport.resize(F64(max(canvas.client_width, 1)), F64(max(canvas.client_height, 1)))
-    picture.draw(canvas, scenery, viewport.camera.view(), F32(morning.time), F32(now / 1000.0))
+    time = F32(morning.time)
+    picture.draw(canvas, scenery, picture.Shot {
+      view: viewport.camera.view(),
+      time,
+      beat: F32(now / 1000.0),
+      buses: scenery.buses_at(time),
+      marks: cursor.marks(),
+    })
   }
+}
+
+// One finger or the main button uses the tool. Any other drag moves the map.
+fn press(event: PointerEvent) {
+  @pointers.press(event)
+  if @pointers.count() == 1 and event.button == 0 {
+    tools.press(viewport.camera.to_map(event.x, event.y))
+  } else {
+    tools.cancel()
+  }
+}
+
+fn move(event: PointerEvent) {
+  if @pointers.move(event) is some(motion) and not tools.is_gripping { viewport.follow(motion) }
+  tools.move_to(viewport.camera.to_map(event.x, event.y))
+}
+
+fn lift(event: PointerEvent) {
+  @pointers.lift(event)
+  tools.let_go()
 }
 
 pub view TownMap() {
@@ -48,14 +79,28 @@ pub view TownMap() {
     <canvas
       role="img"
       aria-label="A map of the town, with its homes, schools and buses"
+      style.cursor={cursor.shape}
       on.mount={@screen = element}
-      on.pointerdown={@pointers.press(event)}
-      on.pointermove={if @pointers.move(event) is some(motion) { viewport.follow(motion) }}
-      on.pointerup={@pointers.lift(event)}
-      on.pointercancel={@pointers.cancel(event)}
+      on.pointerdown={press(event)}
+      on.pointermove={move(event)}
+      on.pointerup={lift(event)}
+      on.pointerleave={tools.leave()}
+      on.pointercancel={
+        @pointers.cancel(event)
+        tools.cancel()
+      }
+      on.contextmenu.prevent={}
       on.wheel.prevent={viewport.follow(gestures.wheel(event, always_zooms: true))}
     ></canvas>
-    if @has_gpu == true { <Labels/> }
+    if @has_gpu == true {
+      <Labels/>
+      <p class="hint">{tools.tool.hint}</p>
+      <Buttons
+        can_zoom_in={viewport.camera.zoom.scale < camera.closest}
+        can_zoom_out={viewport.camera.zoom.scale > 1.0}
+        on.zoom={viewport.zoom_by(value)}
+      />
+    }
     if @has_gpu == false {
       <p class="no-gpu">"The map needs a browser that has WebGPU."</p>
     }

@@ -1,0 +1,54 @@
+// What's drawn at a place on the map, for the pointer to take hold of.
+import math { tau }
+import shading { Vec2, vec2 }
+import ../rules/grid { Junction, nearest_junction, place_of }
+import ../rules/town { Town, hour }
+import ./houses { place_of_home }
+import ./land { Land }
+import ./schools { clock_offset, clock_radius }
+import ./shapes
+
+pub type Target = clock(school: Size) | school(Size) | house(child: Size) | road(Junction, Junction)
+
+pub fn at(town: Town, on_map: Vec2) -> Target? {
+  land = Land { river: town.river }
+  for number in 0..town.schools.size {
+    offset = on_map - site_of(town, number)
+    if shapes.box(offset + vec2(0, 0.27), vec2(0.55, 0.22), 0) < 0 { return :school(number) }
+    if (offset - clock_offset).length() < clock_radius + 0.12 { return :clock(number) }
+  }
+
+  house = town.children.find_where(child => (place_of_home(child, land) - on_map).length() < 0.17)
+  if house is some(child) { :house(child) } else { road_at(town, land.to_grid(on_map)) }
+}
+
+// Near a junction it's not clear which road is meant, so only a block's middle part counts.
+fn road_at(town: Town, on_grid: Vec2) -> Target? {
+  from = nearest_junction(on_grid)
+  to = try town.roads.exits[from].first_where(exit => {
+    start = place_of(from).mix(place_of(exit), 0.35)
+    shapes.line(on_grid, start, place_of(exit)) < 0.17
+  })
+
+  :road(from, to)
+}
+
+pub fn site_of(town: Town, school: Size) -> Vec2 {
+  Land { river: town.river }.to_map(place_of(town.schools[school].site))
+}
+
+pub fn clock_of(town: Town, school: Size) -> Vec2 { site_of(town, school) + clock_offset }
+
+// The seconds that a minute hand is wound by, as it's dragged around `center`.
+pub fn winding(center: Vec2, from: Vec2, to: Vec2) -> F32 {
+  (before, after) = (from - center, to - center)
+
+  // At the very middle, the least movement would spin it.
+  if min(before.length(), after.length()) < 0.08 { return 0 }
+  before.cross(after).atan2(before.dot(after)) / tau * F32(hour)
+}
+
+test "a quarter turn clockwise is a quarter of an hour later" {
+  expect (winding(vec2(1, 1), vec2(1, 0), vec2(2, 1)) - 900).abs() < 0.1
+  expect (winding(vec2(1, 1), vec2(1, 0), vec2(0, 1)) + 900).abs() < 0.1
+}

@@ -1,0 +1,148 @@
+// The tool that's in hand, and what it does as it's pressed, dragged and let go on the map.
+import shading { Vec2 }
+import widgets/toasts
+import ../rules/building
+import ../rules/grid { Junction, nearest_junction }
+import ../rules/town { Level, earliest_bell, latest_bell, nearest_bell }
+import ../scene/land { Land }
+import ../scene/targets
+import ./district
+
+pub table Tool | label: Str   | key: Str | hint: Str {
+  hand         | "Turn"       | "1"      | "Turn a school's clock to change its bell, or drag the school to move it."
+  road         | "Road"       | "2"      | "Drag to lay a road. It bridges the river by itself."
+  homes        | "Homes"      | "3"      | "Drag to move new families in."
+  elementary   | "Elementary" | "4"      | "Press on a road to open an elementary school."
+  middle       | "Middle"     | "5"      | "Press on a road to open a middle school."
+  high         | "High"       | "6"      | "Press on a road to open a high school."
+  erase        | "Erase"      | "7"      | "Drag over roads and homes to clear them, or press a school to close it."
+}
+
+pub fn Tool.level(self) -> Level? { Level.from_name(@name) }
+
+// What the pointer has hold of. A clock's `time` isn't rounded yet, so that small turns add up.
+type Grip =
+  | clock(school: Size, time: F32)
+  | school(number: Size, offset: Vec2)
+  | new_school(Level)
+  | road(end: Junction)
+  | homes
+  | eraser
+
+pub var tool = Tool.hand
+
+// Where the pointer is on the map, or none if it's elsewhere.
+pub var pointer: Vec2? = none
+
+var grip: Grip? = none
+
+pub live is_gripping = @grip is not none
+
+pub fn choose(chosen: Tool) {
+  let_go()
+  @tool = chosen
+}
+
+pub fn junction_under(on_map: Vec2) -> Junction {
+  nearest_junction(Land { river: district.plan.town.river }.to_grid(on_map))
+}
+
+pub fn press(at: Vec2) {
+  district.settle()
+  @pointer = at
+  @grip = take_hold(at)
+  if @grip is some(:eraser) { close_school_at(at) }
+  apply(at, at) catch refusal { toasts.show(refusal.reason) }
+}
+
+pub fn move_to(at: Vec2) {
+  from = @pointer else at
+  @pointer = at
+
+  // A drag passes over all sorts of places, so it's quiet about those that won't do.
+  apply(from, at) catch _ {}
+}
+
+pub fn leave() {
+  if not @is_gripping { @pointer = none }
+}
+
+pub fn let_go() {
+  if @grip is some(:new_school(_)) and district.plan.town != district.settled { @tool = :hand }
+  @grip = none
+  district.settle()
+}
+
+// Takes back the drag so far, as when a second finger turns it into a pinch.
+pub fn cancel() {
+  if @grip.take() is not none { district.try_out(district.settled) }
+}
+
+fn take_hold(at: Vec2) -> Grip? {
+  town = district.plan.town
+  match @tool {
+    :road => :road(junction_under(at))
+    :homes => :homes
+    :erase => :eraser
+    :elementary | :middle | :high => :new_school(try @tool.level())
+    :hand => match try targets.at(town, at) {
+      :clock(school) => :clock(school, F32(town.schools[school].bell))
+      :school(school) => :school(school, targets.site_of(town, school) - at)
+      else => none
+    }
+  }
+}
+
+// A school is always placed in the town as it was before the drag, so that it moves no families out
+// of the junctions that it only passes over.
+fn apply(from: Vec2, to: Vec2) {
+  match @grip else return {
+    :clock(school, time) => turn_clock(school, time, from, to)
+    :school(number, offset) => district.try_out(
+      building.with_school_moved(district.settled, number, junction_under(to + offset))
+    )
+    :new_school(level) =>
+      district.try_out(building.with_new_school(district.settled, level, junction_under(to)))
+    :road(end) => lay_road(end, junction_under(to))
+    :homes => district.try_out(building.with_homes(district.plan.town, junction_under(to)))
+    :eraser => erase_along(from, to)
+  }
+}
+
+fn turn_clock(school: Size, time: F32, from: Vec2, to: Vec2) {
+  turned = time + targets.winding(targets.clock_of(district.plan.town, school), from, to)
+  stopped = turned.clamp(F32(earliest_bell), F32(latest_bell))
+  @grip = :clock(school, stopped)
+  district.try_bell(school, nearest_bell(stopped.to_int_clamped()))
+}
+
+fn lay_road(from: Junction, to: Junction) {
+  if from == to { return }
+  var town = district.plan.town
+  town.roads.build(from, to)
+  @grip = :road(to)
+  district.try_out(town)
+}
+
+fn close_school_at(at: Vec2) {
+  var town = district.plan.town
+  some(:school(number) | :clock(number)) = targets.at(town, at) else return
+  _ = town.schools.remove(number)
+  district.change_to(town)
+  @grip = none
+}
+
+// A quick drag reports few places, so the ones in between are filled in.
+fn erase_along(from: Vec2, to: Vec2) {
+  var town = district.plan.town
+  steps = ((to - from).length() * 10).to_int_clamped(0, 400) + 1
+  for step in 1..=steps {
+    match targets.at(town, from.mix(to, F32(step) / F32(steps))) else continue {
+      :house(child) => _ = town.children.remove(child)
+      :road(a, b) => town.roads.remove(a, b)
+      else => {}
+    }
+  }
+
+  district.try_out(town)
+}

@@ -1,0 +1,52 @@
+// How the map answers the pointer before it's pressed.
+import shading { white }
+import ../rules/building
+import ../rules/grid { place_of }
+import ../scene/colors
+import ../scene/houses { alarm_red }
+import ../scene/land { Land }
+import ../scene/marks { Mark }
+import ../scene/schools { clock_radius }
+import ../scene/targets { Target }
+import ../state/district
+import ../state/tools
+
+pub live target: Target? = tools.pointer.map(at => targets.at(district.plan.town, at)) else none
+
+pub live shape: Literal = match (tools.tool, @target) {
+  (:hand, _) if tools.is_gripping => "grabbing"
+  (:hand, some(:clock(_))) => "grab"
+  (:hand, some(:school(_))) => "move"
+  (:hand, _) => "default"
+  else => "crosshair"
+}
+
+pub fn marks() -> List<Mark> {
+  match (tools.tool, @target) {
+    (:hand, some(:clock(school))) => [
+      Mark { at: targets.clock_of(district.plan.town, school), radius: clock_radius + 0.12 },
+    ]
+    (:hand, _) => []
+    (:erase, _) => if tools.pointer is some(at) {
+      [Mark { at, radius: 0.17, color: alarm_red }]
+    } else {
+      []
+    }
+    else => survey_marks()
+  }
+}
+
+// A dot for each junction that can be built at, and a ring around the one that's pointed at.
+fn survey_marks() -> List<Mark> {
+  town = district.plan.town
+  land = Land { river: town.river }
+  sites = grid.all_junctions()
+    .filter(site => tools.tool == :road or building.obstacle(town, site) is none)
+  var dots = sites.map(site => Mark { at: land.to_map(place_of(site)), radius: 0, opacity: 0.55 })
+  if tools.pointer.map(at => tools.junction_under(at)) is some(site) and sites.has(site) {
+    color = tools.tool.level().map(colors.of_level) else white
+    dots.push(Mark { at: land.to_map(place_of(site)), radius: 0.3, color })
+  }
+
+  dots
+}

@@ -1,0 +1,123 @@
+import shading { vec2 }
+import test_tabs { css, wait }
+import ../looking {
+  bells, color_on_grid, drag_on_grid, drag_on_map, first_land, first_town, is_asphalt, look_at_time,
+  open_town, pixel_of, point_at, seats,
+}
+import ../rules/town { hour }
+import ../scene/houses
+import ../scene/targets { clock_of, site_of }
+
+with test_tabs
+
+const first_seats = "482 children have a seat. 6 have no road to school."
+
+test "turning a clock moves its bell, as far as seven, and one Undo takes back the whole turn" {
+  set_time_limit(4m)
+  tab = open_town()
+  clock = clock_of(first_town, 0)
+  around = [vec2(0, 0.4), vec2(-0.4, 0), vec2(0, -0.4), vec2(0.4, 0)].map(it => clock + it)
+  drag_on_map(tab, around)
+  expect bells(tab)[0] == "8:15" and tab.texts(css(".label"))[0] == "Alder 8:15"
+
+  drag_on_map(tab, around.reversed() + around.reversed())
+  expect bells(tab)[0] == "7:00"
+  tab.click("Undo")
+  expect bells(tab)[0] == "8:15"
+  tab.click("Undo")
+  expect bells(tab)[0] == "7:30" and tab.is_disabled("Undo")
+  tab.click("Redo")
+  expect bells(tab)[0] == "8:15"
+}
+
+test "a road to the hamlet is drawn, and gives its children seats until it's erased" {
+  set_time_limit(4m)
+  tab = open_town()
+  tab.click("Road")
+  drag_on_grid(tab, [vec2(21, 1), vec2(21, 3), vec2(18, 3)])
+  expect seats(tab) == "488 children have a seat."
+  look_at_time(tab, 5 * hour + 1800)
+  expect color_on_grid(tab, 21, 1.5).g < 35
+
+  tab.click("Erase")
+  drag_on_grid(tab, [vec2(20.8, 2.5), vec2(21.2, 2.5)])
+  expect seats(tab) == first_seats
+}
+
+test "a school that's dragged off the roads strands its children" {
+  set_time_limit(4m)
+  tab = open_town()
+  drag_on_map(tab, [site_of(first_town, 0) - vec2(0, 0.3), first_land.to_map(vec2(1, 4.7))])
+  teenagers = first_town.children.count(child => child.level == :high)
+  expect seats(tab).ends_with("{teenagers + 4} have no road to school.")
+}
+
+test "a new school opens at eight where it's placed, but not in the river" {
+  set_time_limit(4m)
+  tab = open_town()
+  tab.click("High")
+  drag_on_grid(tab, [vec2(12, 4)])
+  expect tab.is_visible("That's too near the river to build on.") and bells(tab).size == 6
+
+  drag_on_grid(tab, [vec2(21, 1)])
+  expect tab.texts(css(".label"))[6] == "Ginkgo 8:00"
+  expect tab.attribute("Turn", "aria-pressed") == "true"
+}
+
+test "the eraser closes a school, or clears one home" {
+  set_time_limit(4m)
+  tab = open_town()
+  tab.click("Erase")
+  drag_on_map(tab, [clock_of(first_town, 3)])
+  expect bells(tab).size == 5
+    and not tab.has_text(css(".bells"), "Dogwood")
+    and seats(tab) == first_seats
+  drag_on_map(tab, [houses.place_of_home(first_town.children[0], first_land)])
+  expect seats(tab).starts_with("481 children")
+}
+
+test "new homes have seats if they're on a road" {
+  set_time_limit(4m)
+  tab = open_town()
+  tab.click("Homes")
+  drag_on_grid(tab, [vec2(1, 7), vec2(1, 6)])
+  expect seats(tab) == "486 children have a seat. 10 have no road to school."
+}
+
+test "a new town replaces this one, until it's undone" {
+  set_time_limit(4m)
+  tab = open_town()
+  tab.click("New town")
+  expect seats(tab) != first_seats
+  tab.click("Undo")
+  expect seats(tab) == first_seats
+}
+
+test "zooming and dragging open ground move the map, and leave the town alone" {
+  set_time_limit(4m)
+  tab = open_town()
+  first = tab.bounding_boxes(css(".label"))[0]
+  tab.click("Zoom in")
+  zoomed = tab.bounding_boxes(css(".label"))[0]
+  tab.point_at(css("canvas"), 600.0, 300.0)
+  tab.pointer_down()
+  tab.point_at(css("canvas"), 660.0, 300.0)
+  tab.pointer_up()
+  expect zoomed.x < first.x
+  expect (tab.bounding_boxes(css(".label"))[0].x - zoomed.x - 60.0).abs() < 1.0
+  expect tab.is_disabled("Undo")
+}
+
+test "a second finger takes back what the first had begun" {
+  set_time_limit(4m)
+  tab = open_town()
+  tab.click("Homes")
+  (x, y) = pixel_of(tab, first_land.to_map(vec2(1, 7)))
+  tab.finger_down(css("canvas"), x, y)
+  expect seats(tab) != first_seats
+  tab.finger_down(css("canvas"), x + 80.0, y, finger: 2)
+  tab.finger_move(css("canvas"), x + 160.0, y, finger: 2)
+  tab.finger_up(finger: 2)
+  tab.finger_up()
+  expect seats(tab) == first_seats and tab.is_disabled("Undo")
+}
