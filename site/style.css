@@ -5,6 +5,11 @@
 html, body { margin: 0; background: var(--night); }
 
 main {
+  --muted: #1c2140;
+  --secondary: #232950;
+  --accent: #2d3462;
+  --card: #232950;
+  --popover: #1c2140;
   display: grid;
   grid-template: "panel toolbar" auto "panel map" minmax(0, 1fr) "panel timeline" auto / 21rem minmax(0, 1fr);
   height: 100dvh;
@@ -39,7 +44,7 @@ main {
   pointer-events: none;
 }
 
-.hint {
+.caption {
   position: absolute;
   inset: auto 4rem 0.5rem 0.6rem;
   width: fit-content;
@@ -79,4 +84,17 @@ main {
 .timeline { grid-area: timeline; display: grid; grid-template-columns: auto 1fr; gap: 1.25rem; padding: 0.6rem 1.5rem 0.6rem 1rem; }
 .transport { display: grid; align-content: center; justify-items: center; gap: 0.3rem; }
 .time { margin: 0; font-size: 2rem; font-weight: 650; font-variant-numeric: tabular-nums; }
-.chart input { width: 100%; }
+.chart input { display: block; width: 100%; height: 1.2rem; }
+
+/* The margins line the chart up with the middle of the slider's thumb. */
+.schedule { position: relative; display: flex; flex-direction: column; height: 7.8rem; margin: 0 8px; padding-bottom: 1.1rem; overflow: hidden; }
+.schedule span { position: absolute; pointer-events: none; }
+.hour, .bell, .now { top: 0; bottom: 0; }
+.hour { display: flex; align-items: end; padding-left: 0.25rem; border-left: 1px solid var(--line); color: var(--muted-foreground); font-size: 0.72rem; }
+.bell { bottom: 1.1rem; border-left: 1px dashed; }
+.now { width: 2px; margin-left: -1px; background: #ffc520; }
+.duty { position: relative; flex: 0 1 1.2rem; min-height: 0; padding: 0; border: 0; border-radius: 0; }
+.duty:hover, .duty[aria-pressed="true"] { background: #ffffff1a; }
+.has-spotlight .duty[aria-pressed="false"] { opacity: 0.35; }
+.chain { top: calc(50% - 0.5px); height: 1px; background: #ffc520b0; }
+.run { top: 14%; bottom: 14%; min-width: 2px; border-radius: 2px; background: currentColor; }

@@ -5,7 +5,7 @@ import extra/zoomable/zoom { Extent, Zoom }
 
 // This much of the map is in view at first. It's the grid, with room for the depot and the clocks.
 const corner = vec2(-2.9, -1.6)
-const span = vec2(25.2, 15.9)
+const span = vec2(25.2, 16.2)
 
 pub const closest = 5.0
 

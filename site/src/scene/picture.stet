@@ -15,12 +15,20 @@ import ./streets
 data Layers { shade: Texture, lights: Texture, trails: Texture }
 
 // The things that change from one frame to the next. `time` and `beat` are as in a Stage.
-pub data Shot { view: Camera2d, time: F32, beat: F32, buses: List<Bus>, marks: List<Mark> }
+pub data Shot {
+  view: Camera2d,
+  time: F32,
+  beat: F32,
+  buses: List<Bus>,
+  marks: List<Mark>,
+  spotlit_bus: Size?,
+}
 
 pub fn draw(canvas: HTMLCanvasElement, scenery: Scenery, shot: Shot) {
   var frame = Frame(canvas)
   view = shot.view
-  stage = Stage(scenery.land, shot.time, shot.beat, view.size.y / F32(frame.height))
+  var stage = Stage(scenery.land, shot.time, shot.beat, view.size.y / F32(frame.height))
+  stage.spotlit_bus = shot.spotlit_bus.map(bus => u32(bus))
 
   buses = Buffer.of(shot.buses)
 

@@ -1,7 +1,7 @@
 // All that the GPU needs to draw one plan. It's made again whenever the plan changes, and the
 // shaders animate it from the time of day alone.
 import gpu { Buffer }
-import shading { vec2 }
+import shading { Vec2, vec2 }
 import ../rules/summary { Summary }
 import ../rules/commutes
 import ../rules/grid { place_of }
@@ -50,6 +50,8 @@ pub fn Scenery.new(plan: Plan) -> Scenery {
   }
 
   journeys = List.filled_by(plan.duties.size, bus => Journey(plan, bus, depot))
+  var pieces = List<Piece>()
+  for bus, journey in journeys { pieces.append(trails.pieces_of(journey, bus, land)) }
   woods = trees.all(town, depot, land)
   shadows = homes.map(house => Shadow { at: house.at + vec2(0, 0.04), radius: 0.11 })
     + woods.map(tree => Shadow { at: tree.at + vec2(0, 0.04), radius: tree.radius })
@@ -58,7 +60,7 @@ pub fn Scenery.new(plan: Plan) -> Scenery {
     land,
     depot,
     spare_count,
-    trails: Buffer.of(journeys.flat_map(journey => trails.pieces_of(journey, land))),
+    trails: Buffer.of(pieces),
     journeys,
     crossings: Buffer.of(streets.crossings(town.roads)),
     lamps: Buffer.of(lighting.lamps(town.roads, land)),
@@ -77,4 +79,15 @@ pub fn Scenery.buses_at(self, time: F32) -> List<Bus> {
     bay => Bus.on_path(Path { points: @depot.way_out(:spare, bay) }, 0, @land),
   )
   spares + @journeys.map(journey => Bus.on_journey(journey, time, @plan, @land))
+}
+
+pub fn Scenery.bus_at(self, bus: Size, time: F32) -> Bus {
+  Bus.on_journey(@journeys[bus], time, @plan, @land)
+}
+
+// The working bus that's at this place on the map, or near enough to have been meant.
+pub fn Scenery.bus_near(self, on_map: Vec2, time: F32) -> Size? {
+  distances = List.filled_by(@journeys.size, bus => (@bus_at(bus, time).at - on_map).length())
+  nearest = try distances.min()
+  if nearest < 0.35 { distances.find(nearest) } else { none }
 }

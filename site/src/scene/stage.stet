@@ -20,6 +20,7 @@ pub data Stage {
   daylight: Rgb,
   darkness: F32,
   shadow: Vec2,
+  spotlit_bus: u32? = none,
 }
 
 const night = rgb(0.05, 0.085, 0.3)

@@ -21,9 +21,9 @@ const depot_edge: F32 = -0.5
 const fading_seconds: F32 = 1700
 
 // A short, straight piece of trail. The bus is at its two ends at the times `begins` and `ends`.
-pub data Piece { from: Vec2, to: Vec2, begins: F32, ends: F32, is_loaded: Bool }
+pub data Piece { from: Vec2, to: Vec2, begins: F32, ends: F32, is_loaded: Bool, bus: u32 }
 
-pub fn pieces_of(journey: Journey, land: Land) -> List<Piece> {
+pub fn pieces_of(journey: Journey, bus: Size, land: Land) -> List<Piece> {
   var pieces = List<Piece>()
   for leg in journey.legs {
     count = (leg.to - leg.from).round().to_int_clamped() * pieces_per_block
@@ -37,6 +37,7 @@ pub fn pieces_of(journey: Journey, land: Land) -> List<Piece> {
         begins: mix(F32(leg.leaves), F32(leg.arrives), start),
         ends: mix(F32(leg.leaves), F32(leg.arrives), finish),
         is_loaded: leg.run is not none,
+        bus: u32(bus),
       })
     }
   }
@@ -44,21 +45,33 @@ pub fn pieces_of(journey: Journey, land: Land) -> List<Piece> {
   pieces
 }
 
+// The spotlit bus's trail is there all morning, ahead of it as well as behind.
+fn Piece.share_drawn(self, stage: Stage) -> F32 {
+  if stage.spotlit_bus == @bus { 1 } else { saturate((stage.time - @begins) / (@ends - @begins)) }
+}
+
+fn Piece.strength(self, stage: Stage) -> F32 {
+  if stage.spotlit_bus == @bus { return 1 }
+  if stage.spotlit_bus is not none { return 0.03 }
+  (0.12 + 0.88 * exp(-max(stage.time - @ends, 0) / fading_seconds)) * (1 - stage.ending())
+}
+
 pub Piece is Figure {
   fn quad(self, stage: Stage) -> Quad {
-    if stage.time < @begins { Quad.square(@from, 0) } else { Quad.stroke(@from, @to, halo_radius) }
+    if @share_drawn(stage) > 0 {
+      Quad.stroke(@from, @to, halo_radius)
+    } else {
+      Quad.square(@from, 0)
+    }
   }
 
   fn color_at(self, pixel: Fragment, stage: Stage) -> Rgba {
-    at = pixel.position_2d()
-    strength =
-      (0.12 + 0.88 * exp(-max(stage.time - @ends, 0) / fading_seconds)) * (1 - stage.ending())
+    (at, strength) = (pixel.position_2d(), @strength(stage))
     if not @is_loaded {
       return rgba(0, 0, stage.cover((at - @from).length() - 0.021) * strength, 0)
     }
 
-    head = @from.mix(@to, saturate((stage.time - @begins) / (@ends - @begins)))
-    distance = shapes.line(at, @from, head)
+    distance = shapes.line(at, @from, @from.mix(@to, @share_drawn(stage)))
     halo = saturate(1 - distance / halo_radius).powi(2)
     rgba(stage.cover(distance - 0.031) * strength, halo * strength * strength, 0, 0)
   }

@@ -5,7 +5,7 @@ import ../rules/building
 import ../rules/grid { Junction, nearest_junction }
 import ../rules/town { Level, earliest_bell, latest_bell, nearest_bell }
 import ../scene/land { Land }
-import ../scene/targets
+import ../scene/targets { Target }
 import ./district
 
 pub table Tool | label: Str   | key: Str | hint: Str {
@@ -35,6 +35,12 @@ pub var tool = Tool.hand
 pub var pointer: Vec2? = none
 
 var grip: Grip? = none
+
+pub live target: Target? = if @pointer is some(at) {
+  targets.at(district.plan.town, at)
+} else {
+  none
+}
 
 pub live is_gripping = @grip is not none
 

@@ -7,24 +7,31 @@ import ../scene/houses { alarm_red }
 import ../scene/land { Land }
 import ../scene/marks { Mark }
 import ../scene/schools { clock_radius }
-import ../scene/targets { Target }
+import ../scene/targets
 import ../state/district
 import ../state/tools
 
-pub live target: Target? = tools.pointer.map(at => targets.at(district.plan.town, at)) else none
-
-pub live shape: Literal = match (tools.tool, @target) {
+pub live shape: Literal = match (tools.tool, tools.target) {
   (:hand, _) if tools.is_gripping => "grabbing"
   (:hand, some(:clock(_))) => "grab"
   (:hand, some(:school(_))) => "move"
+  (:hand, some(:house(_))) => "pointer"
   (:hand, _) => "default"
   else => "crosshair"
 }
 
 pub fn marks() -> List<Mark> {
-  match (tools.tool, @target) {
+  match (tools.tool, tools.target) {
     (:hand, some(:clock(school))) => [
       Mark { at: targets.clock_of(district.plan.town, school), radius: clock_radius + 0.12 },
+    ]
+    (:hand, some(:house(child))) => [
+      Mark {
+        at: houses.place_of_home(district.plan.town.children[child], Land {
+          river: district.plan.town.river,
+        }),
+        radius: 0.26,
+      },
     ]
     (:hand, _) => []
     (:erase, _) => if tools.pointer is some(at) {

@@ -2,9 +2,14 @@
 import browser
 import gpu
 import graphics
+import shading { Vec2 }
 import extra/gestures
 import extra/zoomable/buttons { Buttons }
-import ../scene/picture
+import ../scene/marks { Mark }
+import ../scene/targets
+import ../state/spotlight
+import ./caption { Caption }
+import ../scene/picture { Shot }
 import ../scene/scenery { Scenery }
 import ../state/district
 import ../state/morning
@@ -17,6 +22,9 @@ import ./labels { Labels }
 var screen: HTMLCanvasElement? = none
 var has_gpu: Bool? = none
 var pointers = gestures.Pointers()
+
+// A tap waits here for the next frame, which knows where the buses are.
+var tap: Vec2? = none
 
 // A browser may take its GPU away, as after a long sleep, and then have none for a while.
 task find_gpu {
@@ -41,16 +49,36 @@ task draw {
       (scenery, revision) = (Scenery(district.plan), district.revision)
     }
 
+    if @tap.take() is some(at) { follow_bus_at(at, scenery) }
     graphics.resize_to_display(canvas)
     viewport.resize(F64(max(canvas.client_width, 1)), F64(max(canvas.client_height, 1)))
-    time = F32(morning.time)
-    picture.draw(canvas, scenery, picture.Shot {
-      view: viewport.camera.view(),
-      time,
-      beat: F32(now / 1000.0),
-      buses: scenery.buses_at(time),
-      marks: cursor.marks(),
-    })
+    picture.draw(canvas, scenery, shot_of(scenery, F32(now / 1000.0)))
+  }
+}
+
+fn shot_of(scenery: Scenery, beat: F32) -> Shot {
+  time = F32(morning.time)
+  var marks = cursor.marks()
+  if spotlight.followed is some(bus) {
+    marks.push(Mark { at: scenery.bus_at(bus, time).at, radius: 0.4 })
+  }
+
+  Shot {
+    view: viewport.camera.view(),
+    time,
+    beat,
+    buses: scenery.buses_at(time),
+    marks,
+    spotlit_bus: spotlight.followed,
+  }
+}
+
+// A tap follows the bus that it lands on, or the one that fetches the child who lives there.
+fn follow_bus_at(at: Vec2, scenery: Scenery) {
+  if scenery.bus_near(at, F32(morning.time)) is some(bus) { return spotlight.follow(bus) }
+  match targets.at(district.plan.town, at) {
+    some(:house(child)) => spotlight.follow(spotlight.mornings[child]?.bus)
+    else => spotlight.follow(none)
   }
 }
 
@@ -70,7 +98,10 @@ fn move(event: PointerEvent) {
 }
 
 fn lift(event: PointerEvent) {
-  @pointers.lift(event)
+  if @pointers.lift(event) and tools.tool == :hand and not tools.is_gripping {
+    @tap = viewport.camera.to_map(event.x, event.y)
+  }
+
   tools.let_go()
 }
 
@@ -94,7 +125,7 @@ pub view TownMap() {
     ></canvas>
     if @has_gpu == true {
       <Labels/>
-      <p class="hint">{tools.tool.hint}</p>
+      <Caption/>
       <Buttons
         can_zoom_in={viewport.camera.zoom.scale < camera.closest}
         can_zoom_out={viewport.camera.zoom.scale > 1.0}

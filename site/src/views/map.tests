@@ -1,10 +1,11 @@
 import shading { vec2 }
-import test_tabs { css, wait }
+import test_tabs { css }
 import ../looking {
-  bells, color_on_grid, drag_on_grid, drag_on_map, first_land, first_town, is_asphalt, look_at_time,
-  open_town, pixel_of, point_at, seats,
+  bells, color_on_grid, drag_on_grid, drag_on_map, first_land, first_town, is_yellow, color_on_map,
+  redraw, look_at_time, open_town, pixel_of, point_at, seats,
 }
-import ../rules/town { hour }
+import ../rules/plan { Plan }
+import ../rules/town { hour, minute }
 import ../scene/houses
 import ../scene/targets { clock_of, site_of }
 
@@ -120,4 +121,38 @@ test "a second finger takes back what the first had begun" {
   tab.finger_up(finger: 2)
   tab.finger_up()
   expect seats(tab) == first_seats and tab.is_disabled("Undo")
+}
+
+test "pointing at a house tells its child's morning" {
+  set_time_limit(4m)
+  tab = open_town()
+  point_at(tab, houses.place_of_home(first_town.children[0], first_land))
+  expect tab.texts(css(".caption"))
+    == ["This child wakes at 6:20, boards bus 7 at 7:05 and rides 17 min to Alder."]
+  point_at(tab, houses.place_of_home(first_town.children[first_town.children.size - 1], first_land))
+  expect tab.texts(css(".caption")) == ["No road leads from here to any high school."]
+}
+
+test "a tap on a bus rings it and lights up its whole morning, until a tap on a field" {
+  set_time_limit(4m)
+  tab = open_town()
+  tab.type("Time of day", "{7 * hour + 8 * minute}")
+  scene = Scenery(Plan(first_town))
+  bus = scene.bus_at(1, 7 * 3600 + 8 * 60)
+  last_run = scene.trails.items().filter(piece => piece.bus == 1 and piece.is_loaded).reversed()
+  drag_on_map(tab, [bus.at])
+  point_at(tab, vec2(1, 5))
+  redraw(tab)
+  expect tab.texts(css(".caption"))
+    == ["Bus 2 takes 20 to Alder by 7:23, then 5 to Birch by 7:53, then 14 to Fir by 8:29."]
+  expect color_on_map(tab, bus.at + vec2(0, 0.4)).b > 220
+
+  // At six no bus has left a trail yet.
+  look_at_time(tab, 6 * hour)
+  expect is_yellow(color_on_map(tab, last_run[17].to))
+
+  drag_on_map(tab, [vec2(1, 5)])
+  redraw(tab)
+  expect tab.has_text(css(".caption"), "Turn a school's clock")
+  expect not is_yellow(color_on_map(tab, last_run[17].to))
 }

@@ -3,6 +3,7 @@ import icons { Icon }
 import ../rules/town { clock_text, minute }
 import ../scene/stage { day_begins, day_ends }
 import ../state/morning
+import ./chart { Chart }
 
 pub view Timeline() {
   <section class="timeline" aria-label="The morning">
@@ -18,6 +19,7 @@ pub view Timeline() {
         value={morning.whole_minute}
         on.input={morning.go_to(value)}
       />
+      <Chart/>
     </div>
   </section>
 }

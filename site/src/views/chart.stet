@@ -1,0 +1,51 @@
+// The day's schedule: a row for each bus, with a bar for each of its runs.
+import ../rules/town { clock_text, hour }
+import ../scene/stage { day_begins, day_ends }
+import ../state/district
+import ../state/morning
+import ../state/spotlight
+
+// How far across the chart a time of day is.
+fn percent(time: F64) -> F64 {
+  (time - F64(day_begins)) / F64(day_ends - day_begins) * 100.0
+}
+
+pub view Chart() {
+  <div class="schedule" class.has-spotlight={spotlight.followed is not none}>
+    for hours in day_begins.ceil_div(hour)..day_ends / hour {
+      <span class="hour" style.left="{percent(F64(hours * hour))}%">
+        {clock_text(hours * hour)}
+      </span>
+    }
+    for school in district.plan.town.schools key school.name {
+      <span class="bell level-{school.level.name}" style.left="{percent(F64(school.bell))}%"></span>
+    }
+    for bus in 0..district.plan.duties.size { <DutyRow bus={bus}/> }
+    <span class="now" style.left="{percent(morning.time)}%"></span>
+  </div>
+}
+
+view DutyRow(bus: Size) {
+  plan = district.plan
+  runs = (plan.duties.get(bus) else return).map(number => plan.runs[number])
+
+  <button
+    class="duty plain"
+    aria-label="Follow bus {bus + 1}"
+    aria-pressed={spotlight.followed == bus}
+    on.click={spotlight.follow(bus)}
+  >
+    <Bar from={runs[0].start} to={runs[runs.size - 1].arrival()} class="chain"/>
+    for place, run in runs key place {
+      <Bar
+        from={run.start}
+        to={run.arrival()}
+        class="run level-{plan.town.schools[run.school].level.name}"
+      />
+    }
+  </button>
+}
+
+view Bar(from: Int, to: Int, ...span) {
+  <span style.left="{percent(F64(from))}%" style.right="{100.0 - percent(F64(to))}%" ...></span>
+}

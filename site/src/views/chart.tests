@@ -1,0 +1,34 @@
+import test_tabs { css, open_tab }
+import ../rules/founding
+import ../rules/plan { Plan }
+
+with test_tabs
+
+test "the schedule has a row for each bus, and a bar for each run in its school's color" {
+  tab = open_tab("/")
+  expect tab.count(css(".duty")) == 11 and tab.count(css(".run")) == 27
+  expect tab.count(css(".run.level-high")) == 8
+  expect tab.texts(css(".hour")) == ["6:00", "7:00", "8:00", "9:00"]
+  tab.click("All at eight")
+  expect tab.count(css(".duty")) == 27 and tab.count(css(".run")) == 27
+}
+
+test "bars and bells stand at their times of day" {
+  set_time_limit(4m)
+  tab = open_tab("/")
+  (chart, bar) = (tab.bounding_box(css(".schedule")), tab.bounding_boxes(css(".run"))[0])
+  run = Plan(founding.found(district.first_seed)).runs[0]
+  per_second = chart.width / F64(day_ends - day_begins)
+  expect (bar.x - chart.x - F64(run.start - day_begins) * per_second).abs() < 1.0
+  expect (bar.width - F64(run.route.seconds) * per_second).abs() < 1.0
+  expect (tab.bounding_boxes(css(".bell"))[0].x - chart.x - 7200.0 * per_second).abs() < 1.0
+}
+
+test "a bus that's followed is let go when the plan no longer has it" {
+  tab = open_tab("/")
+  tab.click("All at eight")
+  tab.click("Follow bus 27")
+  expect tab.count(css(".duty[aria-pressed=true]")) == 1
+  tab.click("Undo")
+  expect tab.count(css(".duty[aria-pressed=true]")) == 0 and tab.count(css(".has-spotlight")) == 0
+}
