@@ -3,6 +3,7 @@ import icons { Icon }
 import ../rules/town {
   RideMinutes, School, bell_step, clock_text, earliest_bell, latest_bell, minute, nearest_bell,
 }
+import ../state/advisor
 import ../state/district
 
 pub view Panel() {
@@ -76,6 +77,12 @@ view Bells() {
     }
     <div class="row">
       <button on.click={district.start_all_at_eight()}>"All at eight"</button>
+      <button
+        class="primary"
+        on.click={if advisor.is_searching { advisor.stop() } else { advisor.search() }}
+      >
+        if advisor.is_searching { "Stop looking" } else { "Find better bells" }
+      </button>
     </div>
   </section>
 }

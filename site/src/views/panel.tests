@@ -1,4 +1,4 @@
-import test_tabs { BrowserTab, css, open_tab }
+import test_tabs { BrowserTab, css, becomes_true, open_tab, wait }
 import ../rules/town { hour }
 
 with test_tabs
@@ -33,4 +33,28 @@ test "a tighter ride limit takes more runs" {
   tab = open_tab("/")
   tab.type("Ride limit", "20")
   expect fleet(tab)[1] == "buses for 32 runs" and tab.texts(css(".figures dd"))[2] == "20 min"
+}
+
+test "the search for better bells saves buses, and is one step to undo" {
+  set_time_limit(4m)
+  tab = open_tab("/")
+  tab.click("Pause")
+  tab.click("Find better bells")
+  expect becomes_true(2m, () => tab.is_visible("Find better bells"))
+  buses = fleet(tab)[0].to_int() else panic("the fleet is a number")
+  expect buses <= 9 and tab.is_visible("These bells need {11 - buses} fewer buses.")
+  tab.click("Undo")
+  expect fleet(tab)[0] == "11" and tab.is_disabled("Undo")
+}
+
+test "the search gives way to someone who moves a bell" {
+  set_time_limit(4m)
+  tab = open_tab("/")
+  tab.click("Pause")
+  tab.click("Find better bells")
+  wait(500ms)
+  expect tab.is_visible("Stop looking")
+  tab.click("All at eight")
+  wait(5s)
+  expect tab.is_visible("Find better bells") and fleet(tab)[0] == "27"
 }

@@ -1,0 +1,51 @@
+// Looks for better bells by trial and error. It may miss the best ones, but never makes them worse.
+import random { Rng }
+import ./bells { buses_needed }
+import ./plan { Plan }
+import ./town { Bell, bell_step, earliest_bell, hour, latest_bell, minute, nearest_bell }
+
+// Between two sets of bells that need the same buses, the one that's nearer this time is kinder.
+const kindest_bell = 8 * hour + 30 * minute
+
+// Lower is better. The buses count first, and then how far the bells are from the kindest one.
+pub fn cost(plan: Plan, bells: [Bell]) -> (Size, Int) {
+  hardship = plan.runs.sum(
+    run => run.route.pickups.size * ((bells[run.school] - kindest_bell) / minute).pow(2)
+  )
+  (buses_needed(plan, bells), hardship)
+}
+
+// Tries this many changes to the plan's bells, and keeps each one that helps.
+pub fn improve(plan: Plan, tries: Size, edit rng: Rng) -> List<Bell> {
+  var best = plan.town.schools.map(school => school.bell)
+  if best.is_empty() { return best }
+  var best_cost = cost(plan, best)
+  for _ in 0..tries {
+    trial = vary(best, edit rng)
+    trial_cost = cost(plan, trial)
+    if trial_cost < best_cost { (best, best_cost) = (trial, trial_cost) }
+  }
+
+  best
+}
+
+// Saving a bus often takes several clocks at once, since a run needs room both before and after it.
+fn vary(bells: [Bell], edit rng: Rng) -> List<Bell> {
+  var varied: List<Bell> = bells
+  for _ in 0..=rng.below(3) {
+    school = rng.below(bells.size)
+    nudge = rng.between(-2, 2) * bell_step
+    match rng.below(4) {
+      0 => varied[school] = nearest_bell(rng.between(earliest_bell, latest_bell))
+      1 => varied.swap(school, rng.below(bells.size))
+      2 => varied[school] = nearest_bell(varied[school] + nudge)
+      else => {
+        // The bells from this one on move together, which opens or closes the gap before them.
+        varied =
+          varied.map(bell => if bell >= bells[school] { nearest_bell(bell + nudge) } else { bell })
+      }
+    }
+  }
+
+  varied
+}

@@ -1,0 +1,50 @@
+// Turns the clocks by itself, slowly enough to watch the fleet shrink.
+import random
+import widgets/toasts
+import ../rules/advice
+import ./district
+
+const tries_per_round = 12
+
+// The search gives up after this many rounds in which it has found nothing better.
+const patience = 70
+
+var rng = random.new(1)
+
+pub live is_searching = search.running
+
+pub action search() {
+  skip if running
+
+  district.settle()
+  buses_before = district.plan.duties.size
+  var idle_rounds = 0
+  while idle_rounds < patience {
+    has_improved = try_a_round()
+    idle_rounds = if has_improved { 0 } else { idle_rounds + 1 }
+    revision = district.revision
+    await sleep(if has_improved { 220ms } else { 16ms })
+
+    // Someone who changes the town meanwhile has taken over.
+    if district.revision != revision { return }
+  }
+
+  district.settle()
+  saved = buses_before - district.plan.duties.size
+  toasts.show(
+    if saved > 0 { "These bells need {saved.with_noun("fewer bus", "fewer buses")}." } else { "No bells that it tried need fewer buses." }
+  )
+}
+
+pub fn stop() {
+  search.stop()
+  district.settle()
+}
+
+fn try_a_round() -> Bool {
+  var town = district.plan.town
+  for school, bell in advice.improve(district.plan, tries_per_round, edit @rng) { town.schools[school].bell = bell }
+  if town == district.plan.town { return false }
+  district.try_out(town)
+  true
+}
