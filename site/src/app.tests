@@ -3,13 +3,14 @@ import shading { Vec2, vec2 }
 import test_tabs { BrowserTab, TestColor, css, wait }
 import ./looking {
   brightness, color_on_grid, color_on_map, first_land, first_town, is_asphalt, is_blue, is_green,
-  is_red, is_yellow, look_at_time, open_town,
+  is_red, is_yellow, look_at_time, open_town, redraw,
 }
 import ./rules/commutes
 import ./rules/grid
 import ./rules/plan { Plan }
 import ./rules/town { Level, hour, minute }
 import ./scene/houses
+import ./scene/spares { Spares }
 import ./scene/schools { clock_offset }
 import ./scene/scenery { Scenery }
 
@@ -84,7 +85,7 @@ test "every bus is drawn where its journey has got to, and the spare ones are at
   tab = open_town()
   scene = Scenery(Plan(first_town))
   look_at_time(tab, 7 * hour + 45 * minute)
-  buses = scene.buses_at(7.75 * 3600)
+  buses = scene.buses_at(7.75 * 3600) + Spares.parked(scene).as_drawn(first_land)
   expect buses.count(bus => bus.is_out) == 11 and buses.count(bus => bus.at.x < -0.3) == 16
   for bus in buses {
     expect is_yellow(color_on_map(tab, bus.at + bus.heading * 0.195))
@@ -93,6 +94,25 @@ test "every bus is drawn where its journey has got to, and the spare ones are at
   // The stripe on a bus that's half full has the color of the middle school that it's bound for.
   loaded = buses.first_where(bus => bus.load >= 0.5 and bus.stripe.b > 0.9) else panic("one is")
   expect is_blue(color_on_map(tab, loaded.at - loaded.heading * 0.14))
+}
+
+test "the spare bays empty when every bell is at eight, and fill again once that's undone" {
+  set_time_limit(4m)
+  tab = open_town()
+  bus = Spares.parked(Scenery(Plan(first_town))).as_drawn(first_land)[0]
+  hood = bus.at + bus.heading * 0.195
+  tab.click("All at eight")
+  look_at_time(tab, 7 * hour + 45 * minute)
+  expect tab.is_visible("0 spare") and not is_yellow(color_on_map(tab, hood))
+  tab.click("Undo")
+  redraw(tab)
+  expect not is_yellow(color_on_map(tab, hood))
+  tab.set_frame_rate(2)
+  wait(7s)
+  tab.set_frame_rate(60)
+  wait(600ms)
+  redraw(tab)
+  expect is_yellow(color_on_map(tab, hood))
 }
 
 test "a yellow loop appears behind a bus with children aboard, and fades afterward" {

@@ -10,7 +10,6 @@ import ./children { Walker }
 import ./schools { Peal, Schoolhouse }
 import ./depot { Depot }
 import ./journeys { Journey }
-import ./paths { Path }
 import ./trails { Piece }
 import ../rules/plan { Plan }
 import ./houses { House }
@@ -74,11 +73,7 @@ pub fn Scenery.new(plan: Plan) -> Scenery {
 }
 
 pub fn Scenery.buses_at(self, time: F32) -> List<Bus> {
-  spares = List.filled_by(
-    @spare_count,
-    bay => Bus.on_path(Path { points: @depot.way_out(:spare, bay) }, 0, @land),
-  )
-  spares + @journeys.map(journey => Bus.on_journey(journey, time, @plan, @land))
+  @journeys.map(journey => Bus.on_journey(journey, time, @plan, @land))
 }
 
 pub fn Scenery.bus_at(self, bus: Size, time: F32) -> Bus {

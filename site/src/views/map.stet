@@ -6,6 +6,7 @@ import shading { Vec2 }
 import extra/gestures
 import extra/zoomable/buttons { Buttons }
 import ../scene/marks { Mark }
+import ../scene/spares { Spares }
 import ../scene/targets
 import ../state/spotlight
 import ./caption { Caption }
@@ -43,34 +44,29 @@ task draw {
   run while @has_gpu == true and @screen is some(canvas)
 
   var scenery = Scenery(district.plan), revision = district.revision
+  var spare = Spares.parked(scenery), last_frame = await Window.next_frame()
   loop {
     now = await Window.next_frame()
     if revision != district.revision {
-      (scenery, revision) = (Scenery(district.plan), district.revision)
+      before = replace(edit scenery, Scenery(district.plan))
+      spare.follow_change(before, scenery, F32(morning.time))
+      revision = district.revision
     }
 
     if @tap.take() is some(at) { follow_bus_at(at, scenery) }
+    spare.step(F32((now - replace(edit last_frame, now)) / 1000.0))
     graphics.resize_to_display(canvas)
     viewport.resize(F64(max(canvas.client_width, 1)), F64(max(canvas.client_height, 1)))
-    picture.draw(canvas, scenery, shot_of(scenery, F32(now / 1000.0)))
+    picture.draw(canvas, scenery, shot_of(scenery, spare, F32(now / 1000.0)))
   }
 }
 
-fn shot_of(scenery: Scenery, beat: F32) -> Shot {
+fn shot_of(scenery: Scenery, spare: Spares, beat: F32) -> Shot {
   time = F32(morning.time)
+  buses = spare.as_drawn(scenery.land) + scenery.buses_at(time)
   var marks = cursor.marks()
-  if spotlight.followed is some(bus) {
-    marks.push(Mark { at: scenery.bus_at(bus, time).at, radius: 0.4 })
-  }
-
-  Shot {
-    view: viewport.camera.view(),
-    time,
-    beat,
-    buses: scenery.buses_at(time),
-    marks,
-    spotlit_bus: spotlight.followed,
-  }
+  if spotlight.followed is some(bus) { marks.push(Mark { at: scenery.bus_at(bus, time).at, radius: 0.4 }) }
+  Shot { view: viewport.camera.view(), time, beat, buses, marks, spotlit_bus: spotlight.followed }
 }
 
 // A tap follows the bus that it lands on, or the one that fetches the child who lives there.
