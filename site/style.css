@@ -61,6 +61,7 @@ main {
 .panel h1 { margin: 0; font: 700 1.4rem Georgia, "DejaVu Serif", serif; }
 .panel section, .ride-limit { margin-top: 0.8rem; padding-top: 0.8rem; border-top: 1px solid var(--line); }
 .panel p { margin: 0; }
+.motto { font-size: 0.85rem; line-height: 1.3; }
 .fleet p { display: flex; align-items: center; gap: 0.7rem; }
 .fleet strong { font-size: 3.2rem; line-height: 1; font-variant-numeric: tabular-nums; }
 .fleet b { display: block; font-size: 1.1rem; }
@@ -87,7 +88,7 @@ main {
 .chart input { display: block; width: 100%; height: 1.2rem; }
 
 /* The margins line the chart up with the middle of the slider's thumb. */
-.schedule { position: relative; display: flex; flex-direction: column; height: 7.8rem; margin: 0 8px; padding-bottom: 1.1rem; overflow: hidden; }
+.schedule { position: relative; display: flex; flex-direction: column; height: clamp(5rem, 13dvh, 10rem); margin: 0 8px; padding-bottom: 1.1rem; overflow: hidden; }
 .schedule span { position: absolute; pointer-events: none; }
 .hour, .bell, .now { top: 0; bottom: 0; }
 .hour { display: flex; align-items: end; padding-left: 0.25rem; border-left: 1px solid var(--line); color: var(--muted-foreground); font-size: 0.72rem; }
@@ -98,3 +99,22 @@ main {
 .has-spotlight .duty[aria-pressed="false"] { opacity: 0.35; }
 .chain { top: calc(50% - 0.5px); height: 1px; background: #ffc520b0; }
 .run { top: 14%; bottom: 14%; min-width: 2px; border-radius: 2px; background: currentColor; }
+
+/* Help */
+.help .shortcuts { display: grid; grid-template-columns: 1fr 1fr; gap: 0 2rem; margin-bottom: 1rem; }
+
+/* Short of room, the tools show only their icons. */
+@media (max-width: 78rem) {
+  .toolbar button span { display: none; }
+}
+
+/* On a phone, the panel goes below the map and the page scrolls. */
+@media (max-width: 50rem) {
+  main { grid-template: "toolbar" auto "map" min(88vw, 75dvh) "timeline" auto "panel" auto / minmax(0, 1fr); height: auto; }
+  .panel { border: 0; padding-top: 0.4rem; }
+  .toolbar { justify-content: center; }
+  .timeline { gap: 0.5rem; padding-inline: 0.6rem; }
+  .schedule { height: 6rem; }
+  .label { padding: 0 0.25rem; font-size: 0.65rem; }
+  .caption { inset-inline-end: 7.5rem; font-size: 0.72rem; line-height: 1.25; }
+}

@@ -1,17 +1,20 @@
-// The page.
+// The page. rules/ plans the morning, state/ holds what can change, scene/ draws the map, and views/
+// has the markup.
 import widgets/toasts
 import widgets/tooltips
+import ./views/help { Help }
 import ./views/map { TownMap }
 import ./views/panel { Panel }
 import ./views/toolbar { Toolbar }
 import ./views/timeline { Timeline }
 
 view Page() {
-  <main class="dark">
+  <main class="dark" on.keydown={help.press(event)}>
     <Panel/>
     <Toolbar/>
     <TownMap/>
     <Timeline/>
+    <Help/>
     <toasts.ToastList/>
     <tooltips.Tooltips/>
   </main>

@@ -1,6 +1,7 @@
 // The time of day, which runs through the morning again and again.
 import ../rules/town { hour, minute }
 import ../scene/stage { day_begins, day_ends }
+import ./chimes
 import ./district
 
 // The town's seconds that pass in one of the viewer's.
@@ -34,9 +35,17 @@ task tick {
     seconds = min(now - last_frame, 250.0) / 1000.0
     last_frame = now
     pace += ((if is_busy() { usual_pace } else { idle_pace }) - pace) * seconds * 3.0
-    @time += seconds * pace * (if @is_fast { 4.0 } else { 1.0 })
-    if @time >= F64(day_ends) { @time = F64(day_begins) }
+    advance(seconds * pace * (if @is_fast { 4.0 } else { 1.0 }))
   }
+}
+
+fn advance(seconds: F64) {
+  for school in district.plan.town.schools {
+    if @time < F64(school.bell) <= @time + seconds { chimes.ring(school.level) }
+  }
+
+  @time += seconds
+  if @time >= F64(day_ends) { @time = F64(day_begins) }
 }
 
 // Buses are on the road for a while before and after each run.

@@ -9,6 +9,7 @@ import ../state/district
 pub view Panel() {
   <aside class="panel">
     <h1>"Three Bells, " <span class="yellow">"One Bus"</span></h1>
+    <p class="motto muted">"Stagger the school bells, and the same buses can make several runs."</p>
     <Fleet/>
     <Children/>
     <Bells/>

@@ -1,5 +1,7 @@
 // The tools above the map.
 import icons { Icon }
+import ../state/chimes
+import ./help
 import ../state/district
 import ../state/tools { Tool }
 
@@ -56,6 +58,12 @@ pub view Toolbar() {
       >
         <Icon name={icons.dices}/>
         <span>"New town"</span>
+      </button>
+      <button class="ghost icon" aria-label="Sound" data-tip="Hear the bells" aria-pressed={chimes.is_on} on.click={chimes.toggle()}>
+        <Icon name={if chimes.is_on { icons.bell_ring } else { icons.bell_off }}/>
+      </button>
+      <button class="ghost icon" aria-label="Help" data-tip="How it works" on.click={help.open()}>
+        <Icon name={icons.circle_question_mark}/>
       </button>
     </div>
   </header>

@@ -1,0 +1,59 @@
+// How to play, and the keyboard's shortcuts.
+import widgets/dialog { Dialog }
+import widgets/shortcuts { Command }
+import ../rules/routes { seats }
+import ../state/district
+import ../state/morning
+import ../state/tools { Tool }
+
+type Action = choose(Tool) | play | undo | redo | help
+
+const commands: List<Command<Action>> = Tool.all.map(tool => Command {
+  id: Action.choose(tool),
+  label: tool.label,
+  keys: tool.key,
+})
+  + [
+    Command { id: Action.play, label: "Play or pause", keys: "p" },
+    Command { id: Action.undo, label: "Undo", keys: "mod+z" },
+    Command { id: Action.redo, label: "Redo", keys: "mod+shift+z" },
+    Command { id: Action.help, label: "Help", keys: "?" },
+  ]
+
+var listener = shortcuts.Listener()
+var is_open = false
+
+pub fn open() { @is_open = true }
+
+// The town mustn't change under a drag, so the keys wait until that's over.
+pub fn press(event: KeyEvent) {
+  if tools.is_gripping { return }
+  match @listener.press(event, commands) else return {
+    :choose(tool) => tools.choose(tool)
+    :play => morning.toggle_playing()
+    :undo => district.undo_change()
+    :redo => district.redo_change()
+    :help => open()
+  }
+}
+
+pub view Help() {
+  if @is_open {
+    <Dialog class="help" aria-label="How it works" on.close={@is_open = false}>
+      <h2>"How it works"</h2>
+      <p>"How few buses can you get by with, and who has to get up for it?"</p>
+      <p>
+        "Each child rides to the nearest school that matches the color of their roof, {seats} to a bus. "
+        "If every school starts at once, nearly every run needs its own bus. "
+        "Stagger the bells, and a bus that has finished one run can reach the next."
+      </p>
+      <p>
+        "A yellow line is a run, and a dotted one is a bus driving empty. "
+        "Each neighborhood is the color of the sky that its children wake to. "
+        "Point at a house to read about its child's morning, or press a bus to follow it."
+      </p>
+      <shortcuts.Sheet commands={commands}/>
+      <button class="primary" autofocus on.click={@is_open = false}>"Back to the town"</button>
+    </Dialog>
+  }
+}
