@@ -1,5 +1,5 @@
-// The page. rules/ plans the morning, state/ holds what can change, scene/ draws the map, and views/
-// has the markup.
+// The page. rules/ plans the morning, state/ holds what can change, scene/ draws the map, and
+// views/ has the markup.
 import widgets/toasts
 import widgets/tooltips
 import ./views/help { Help }

@@ -80,6 +80,19 @@ test "the fields and the trees brighten as the sun comes up" {
   expect crown.b < field.b - 10
 }
 
+test "before dawn there are lamps on the roads and mist on the river, and then sun from the east" {
+  set_time_limit(4m)
+  tab = open_town()
+  look_at_time(tab, 5 * hour + 30 * minute)
+  expect color_on_grid(tab, 2, 7).r > color_on_grid(tab, 2.5, 7).r + 15
+  banks = List.filled_by(8, row => color_on_grid(tab, 11.6, 3.6 + F32(row) / 10).r)
+  expect banks.any(red => red > 45)
+  before = (color_on_grid(tab, -1.5, 2.5).r, color_on_grid(tab, 21.5, 3.5).r)
+  look_at_time(tab, 7 * hour + 10 * minute)
+  expect color_on_grid(tab, 21.5, 3.5).r - before.1
+    > color_on_grid(tab, -1.5, 2.5).r - before.0 + 15
+}
+
 test "every bus is drawn where its journey has got to, and the spare ones are at the depot" {
   set_time_limit(4m)
   tab = open_town()
@@ -88,7 +101,8 @@ test "every bus is drawn where its journey has got to, and the spare ones are at
   buses = scene.buses_at(7.75 * 3600) + Spares.parked(scene).as_drawn(first_land)
   expect buses.count(bus => bus.is_out) == 11 and buses.count(bus => bus.at.x < -0.3) == 16
   for bus in buses {
-    expect is_yellow(color_on_map(tab, bus.at + bus.heading * 0.195))
+    to_hood: F32 = if bus.is_out { 0.245 } else { 0.195 }
+    expect is_yellow(color_on_map(tab, bus.at + bus.heading * to_hood))
   }
 
   // The stripe on a bus that's half full has the color of the middle school that it's bound for.

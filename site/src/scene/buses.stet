@@ -45,25 +45,31 @@ pub fn Bus.on_journey(journey: Journey, time: F32, plan: Plan, land: Land) -> Bu
   bus
 }
 
+// A bus on the road is drawn larger than life, so that it stands out from its own trail.
+fn Bus.scale(self) -> F32 {
+  if @is_out { 1.25 } else { 1 }
+}
+
 pub Bus is Figure {
   fn quad(self, stage: Stage) -> Quad {
-    Quad { center: @at, across: @heading * 0.32, down: @heading.perpendicular() * 0.18 }
+    forward = @heading * @scale()
+    Quad { center: @at, across: forward * 0.32, down: forward.perpendicular() * 0.18 }
   }
 
   fn color_at(self, pixel: Fragment, stage: Stage) -> Rgba {
-    offset = pixel.position_2d() - @at
+    offset = (pixel.position_2d() - @at) / @scale()
     point = vec2(offset.dot(@heading), offset.cross(@heading).abs())
     body = shapes.box(point + vec2(0.035, 0), half_size - vec2(0.035, 0), 0.03)
     hood = shapes.box(point - vec2(0.17, 0), vec2(0.065, 0.07), 0.035)
     outline = min(body, hood)
-    light = if @is_out { white } else { stage.floodlight() }
+    light = if @is_out { white } else { white.mix(stage.floodlight(), 0.6) }
 
     var color = rgba(0, 0, 0, smoothstep(0.065, 0.01, outline) * 0.85)
     color = stage.paint(color, bus_yellow * light, outline)
     color = stage.paint(color, glass, shapes.box(point - vec2(0.135, 0), vec2(0.02, 0.078), 0.01))
-    color = stage.paint(color, rgb(1, 0.85, 0.45) * light, @roof_distance(point, 1))
+    color = stage.paint(color, rgb(1, 0.85, 0.45) * light, roof_distance(point, 1))
     if @load > 0 {
-      color = stage.paint(color, @stripe * 0.8, @roof_distance(point, @load))
+      color = stage.paint(color, @stripe * 0.8, roof_distance(point, @load))
     }
 
     if not @is_boarding { return color }
@@ -74,7 +80,7 @@ pub Bus is Figure {
 }
 
 // The panel on the roof, or this share of it from the back.
-fn Bus.roof_distance(self, point: Vec2, share: F32) -> F32 {
+fn roof_distance(point: Vec2, share: F32) -> F32 {
   shapes.box(point + vec2(0.19 - 0.135 * share, 0), vec2(0.135 * share, 0.045), 0.005)
 }
 

@@ -66,12 +66,12 @@ pub fn Walker.place(self, stage: Stage) -> Vec2? {
 pub Walker is Figure {
   fn quad(self, stage: Stage) -> Quad {
     hop = vec2(0, sin(stage.beat * 7 + @quirk * 70).abs() * -0.012)
-    if @place(stage) is some(at) { Quad.square(at + hop, 0.1) } else { Quad.square(@home, 0) }
+    if @place(stage) is some(at) { Quad.square(at + hop, 0.13) } else { Quad.square(@home, 0) }
   }
 
   fn color_at(self, pixel: Fragment, stage: Stage) -> Rgba {
-    point = (pixel.uv - 0.5) * 0.2
-    (body, head) = (point.length() - 0.04, (point + vec2(0, 0.048)).length() - 0.026)
+    point = (pixel.uv - 0.5) * 0.26
+    (body, head) = (point.length() - 0.054, (point + vec2(0, 0.066)).length() - 0.034)
     skin = rgb(0.9, 0.62, 0.45).mix(rgb(0.25, 0.12, 0.06), fract(@quirk * 17))
     outlined = stage.paint(transparent, rgb(0.01, 0.01, 0.02), min(body, head) - 0.012)
     stage.paint(stage.paint(outlined, @coat * 1.2, body), skin, head)

@@ -3,9 +3,9 @@ import shading { Rgb, Rgba, Vec2, floor, fract, noise, random, rgb, sin, smooths
 import ./colors
 import ./stage { Stage }
 
-const pasture = rgb(0.16, 0.3, 0.13)
-const stubble = rgb(0.36, 0.37, 0.15)
-const hedge = rgb(0.06, 0.15, 0.08)
+const pasture = rgb(0.075, 0.23, 0.11)
+const stubble = rgb(0.24, 0.34, 0.11)
+const hedge = rgb(0.03, 0.1, 0.06)
 const sand = rgb(0.45, 0.41, 0.27)
 const deep_water = rgb(0.03, 0.14, 0.26)
 const shallows = rgb(0.1, 0.32, 0.38)
@@ -35,7 +35,7 @@ pub fn add_waking(under: Rgb, shade: Rgba, stage: Stage) -> Rgb {
   bands = shade.r / max(shade.g, 0.0001) * bands_per_hour
   band = floor(bands) + smoothstep(0.88, 1, fract(bands))
   tint = colors.of_waking(colors.earliest_waking + (band + 0.5) / bands_per_hour)
-  strength = smoothstep(0.1, 0.17, shade.g) * 0.55 + smoothstep(0.17, 0.9, shade.g) * 0.35
+  strength = smoothstep(0.1, 0.17, shade.g) * 0.7 + smoothstep(0.17, 0.9, shade.g) * 0.24
   under.mix(tint * (0.85 - stage.darkness * 0.5), strength)
 }
 

@@ -1,5 +1,5 @@
 // The curve that a bus follows along a list of places. It keeps to the right, and rounds corners.
-import shading { Vec2, vec2 }
+import shading { Vec2, saturate, vec2 }
 import ./streets { corner_radius }
 
 // How far a lane's middle is from the road's.
@@ -31,7 +31,7 @@ pub fn Path.place_at(self, progress: F32) -> Vec2 {
 fn Path.in_lane(self, step: Size, share: F32) -> Vec2 {
   (from, to) = (@points[step], @points[step + 1])
   progress = F32(step) + share
-  settled = min(min(progress, @end() - progress) * 2, 1)
+  settled = saturate(min(progress, @end() - progress) * 3 - 0.5)
   from.mix(to, share) + (to - from).normalize_or_zero().perpendicular() * (lane_offset * settled)
 }
 

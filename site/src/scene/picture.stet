@@ -4,6 +4,7 @@ import browser
 import gpu { Buffer }
 import graphics { Fragment, Frame, RenderPass, Texture }
 import shading { Camera2d, Rgb, black, transparent }
+import ./air
 import ./buses { Bus }
 import ./trails
 import ./ground
@@ -77,7 +78,7 @@ fn ground_at(pixel: Fragment, scenery: Scenery, layers: Layers, stage: Stage) ->
   curb =
     min(streets.distance(scenery.crossings.items(), on_grid), scenery.depot.curb_distance(on_grid))
 
-  var color = ground.fields(stage, on_grid) * light
+  var color = ground.fields(stage, on_grid) * (light + air.sunrise_at(pixel.position_2d(), stage))
   color = ground.add_waking(color, pixel.sample(layers.shade, pixel.uv), stage)
   color = ground.add_river(color, on_grid, light, stage)
   color = ground.add_road(color, curb, on_grid, light, stage)
@@ -89,8 +90,9 @@ fn draw_town(edit pass: RenderPass, scenery: Scenery, buses: Buffer<Bus>, stage:
   stage.draw(edit pass, scenery.shadows, blend: :multiply)
   stage.draw(edit pass, scenery.trees)
   stage.draw(edit pass, scenery.houses)
-  stage.draw(edit pass, scenery.children)
+  pass.fill_with_alpha(:premultiplied, pixel => air.color_at(pixel.position_2d(), pixel.uv, stage))
   stage.draw(edit pass, buses)
+  stage.draw(edit pass, scenery.children)
   stage.draw(edit pass, scenery.peals)
   stage.draw(edit pass, scenery.schools)
 }

@@ -24,8 +24,8 @@ pub data Stage {
 }
 
 const night = rgb(0.05, 0.085, 0.3)
-const first_light = rgb(0.11, 0.19, 0.5)
-const sunrise = rgb(0.95, 0.68, 0.52)
+const first_light = rgb(0.13, 0.19, 0.56)
+const sunrise = rgb(0.8, 0.68, 0.62)
 const morning = rgb(0.95, 1.0, 0.9)
 
 pub fn Stage.new(land: Land, time: F32, beat: F32, pixel: F32) -> Stage {

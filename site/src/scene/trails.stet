@@ -52,7 +52,7 @@ fn Piece.share_drawn(self, stage: Stage) -> F32 {
 
 fn Piece.strength(self, stage: Stage) -> F32 {
   if stage.spotlit_bus == @bus { return 1 }
-  if stage.spotlit_bus is not none { return 0.03 }
+  if stage.spotlit_bus is not none { return 0.02 }
   (0.12 + 0.88 * exp(-max(stage.time - @ends, 0) / fading_seconds)) * (1 - stage.ending())
 }
 
@@ -73,7 +73,8 @@ pub Piece is Figure {
 
     distance = shapes.line(at, @from, @from.mix(@to, @share_drawn(stage)))
     halo = saturate(1 - distance / halo_radius).powi(2)
-    rgba(stage.cover(distance - 0.031) * strength, halo * strength * strength, 0, 0)
+    line = stage.cover(distance - mix(0.01, 0.036, strength)) * strength.sqrt()
+    rgba(line, halo * strength * strength, 0, 0)
   }
 }
 

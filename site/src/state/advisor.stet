@@ -32,7 +32,11 @@ pub action search() {
   district.settle()
   saved = buses_before - district.plan.duties.size
   toasts.show(
-    if saved > 0 { "These bells need {saved.with_noun("fewer bus", "fewer buses")}." } else { "No bells that it tried need fewer buses." }
+    if saved > 0 {
+      "These bells need {saved.with_noun("fewer bus", "fewer buses")}."
+    } else {
+      "No bells that it tried need fewer buses."
+    }
   )
 }
 
@@ -43,7 +47,10 @@ pub fn stop() {
 
 fn try_a_round() -> Bool {
   var town = district.plan.town
-  for school, bell in advice.improve(district.plan, tries_per_round, edit @rng) { town.schools[school].bell = bell }
+  for school, bell in advice.improve(district.plan, tries_per_round, edit @rng) {
+    town.schools[school].bell = bell
+  }
+
   if town == district.plan.town { return false }
   district.try_out(town)
   true

@@ -65,7 +65,10 @@ fn shot_of(scenery: Scenery, spare: Spares, beat: F32) -> Shot {
   time = F32(morning.time)
   buses = spare.as_drawn(scenery.land) + scenery.buses_at(time)
   var marks = cursor.marks()
-  if spotlight.followed is some(bus) { marks.push(Mark { at: scenery.bus_at(bus, time).at, radius: 0.4 }) }
+  if spotlight.followed is some(bus) {
+    marks.push(Mark { at: scenery.bus_at(bus, time).at, radius: 0.4 })
+  }
+
   Shot { view: viewport.camera.view(), time, beat, buses, marks, spotlit_bus: spotlight.followed }
 }
 

@@ -59,7 +59,13 @@ pub view Toolbar() {
         <Icon name={icons.dices}/>
         <span>"New town"</span>
       </button>
-      <button class="ghost icon" aria-label="Sound" data-tip="Hear the bells" aria-pressed={chimes.is_on} on.click={chimes.toggle()}>
+      <button
+        class="ghost icon"
+        aria-label="Sound"
+        data-tip="Hear the bells"
+        aria-pressed={chimes.is_on}
+        on.click={chimes.toggle()}
+      >
         <Icon name={if chimes.is_on { icons.bell_ring } else { icons.bell_off }}/>
       </button>
       <button class="ghost icon" aria-label="Help" data-tip="How it works" on.click={help.open()}>
