@@ -2,14 +2,15 @@
 import shading { Vec2, vec2 }
 import test_tabs { BrowserTab, TestColor, css, wait }
 import ./looking {
-  brightness, color_on_grid, color_on_map, first_land, first_town, is_asphalt, is_blue, is_green,
-  is_red, is_yellow, look_at_time, open_town, redraw,
+  brightness, color_on_grid, color_on_map, drag_on_map, first_land, first_town, is_asphalt, is_blue,
+  is_green, is_red, is_yellow, look_at_time, open_town, redraw,
 }
 import ./rules/commutes
 import ./rules/grid
 import ./rules/plan { Plan }
 import ./rules/town { Level, hour, minute }
 import ./scene/houses
+import ./scene/targets
 import ./scene/spares { Spares }
 import ./scene/schools { clock_offset }
 import ./scene/scenery { Scenery }
@@ -201,4 +202,35 @@ test "a browser with no GPU is told why there's no map" {
   tab = test_tabs.open_tab("/")
   wait(100ms)
   expect tab.is_visible("The map needs a browser that has WebGPU.")
+}
+
+test "the map comes back after the browser has taken the GPU away" {
+  set_time_limit(4m)
+  tab = open_town()
+  tab.click("All at eight")
+  tab.set_frame_rate(2)
+  tab.lose_gpu(missing_for: 1s)
+  wait(6s)
+  tab.set_frame_rate(60)
+  wait(600ms)
+  look_at_time(tab, 9 * hour)
+  expect tab.is_visible("0 spare") and is_green(color_on_grid(tab, 1.5, 6.5))
+}
+
+test "a town with no schools is still drawn, with every house ringed and no buses" {
+  set_time_limit(4m)
+  tab = open_town()
+  tab.click("Erase")
+  for school in 0..6 { drag_on_map(tab, [targets.clock_of(first_town, school)]) }
+  look_at_time(tab, 9 * hour)
+  expect tab.texts(css(".fleet strong, .figures dd")) == ["0", "–", "–", "–"]
+  expect tab.is_visible("There are no schools. Place one on the map.")
+  expect is_red(color_on_house(tab, 0, vec2(0, -0.195)))
+}
+
+test "no run of presses and keys makes the page panic" {
+  set_time_limit(4m)
+  tab = test_tabs.open_tab("/")
+  tab.set_frame_rate(4)
+  tab.run_random_steps(60)
 }

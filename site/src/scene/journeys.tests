@@ -1,7 +1,8 @@
 import shading { vec2 }
+import ../rules/building
 import ../rules/founding
 import ../rules/samples { two_schools }
-import ../rules/town { hour }
+import ../rules/town { Bell, Level, RideMinutes, Town, hour }
 
 fn journeys_of(plan: Plan) -> List<Journey> {
   lot = Depot { gate: place_of(plan.town.depot), working_count: 0, spare_count: 0 }
@@ -12,8 +13,7 @@ fn is_at(journey: Journey, time: Int, junction: Junction) -> Bool {
   (journey.path.place_at(journey.progress_at(F32(time))) - place_of(junction)).length() < 0.25
 }
 
-test "each bus is at the stop as each child boards, and at the school when the plan says" {
-  plan = Plan(founding.found(each(0..6)))
+fn expect_buses_keep_to(plan: Plan) {
   for bus, journey in journeys_of(plan) {
     for number in plan.duties[bus] {
       run = plan.runs[number]
@@ -30,6 +30,10 @@ test "each bus is at the stop as each child boards, and at the school when the p
   }
 }
 
+test "each bus is at the stop as each child boards, and at the school when the plan says" {
+  expect_buses_keep_to(Plan(founding.found(each(0..6))))
+}
+
 test "a bus ends the morning in the bay that it began in" {
   for journey in journeys_of(Plan(founding.found(1))) {
     expect journey.path.points.first() == journey.path.points.last()
@@ -43,4 +47,37 @@ test "a bus that's cut off from the depot spends the night at its school" {
   town.depot = 100
   [journey] = journeys_of(Plan(town)) else panic("one bus serves both schools")
   expect journey.path.points.first() == vec2(0, 0) and journey.path.points.last() == vec2(0, 0)
+}
+
+// A corner of the grid, which is small enough that random roads meet.
+type Nearby = Int where 0 <= it < 25
+
+fn junction_of(nearby: Nearby) -> Junction { nearby / 5 * grid.columns + nearby % 5 }
+
+type Change =
+  | road(Nearby, Nearby)
+  | homes(Nearby)
+  | school(Level, Nearby, Bell)
+  | limit(RideMinutes)
+
+fn apply(edit town: Town, change: Change) {
+  match change {
+    :road(from, to) => town.roads.build(junction_of(from), junction_of(to))
+    :homes(home) => town = building.with_homes(town, junction_of(home))
+    :school(level, site, bell) => {
+      town = building.with_new_school(town, level, junction_of(site))
+      town.schools[town.schools.size - 1].bell = bell
+    }
+    :limit(minutes) => town.ride_limit = minutes
+  }
+}
+
+test "whatever is built, there's a plan, and its buses keep to it" (changes: List<Change>) {
+  set_time_limit(4m)
+  var town = Town {}
+  for change in changes {
+    apply(edit town, change) catch _ {}
+  }
+
+  expect_buses_keep_to(Plan(town))
 }
