@@ -94,6 +94,7 @@ fn measure(roads: Roads, goal: Junction) -> List<Size?> {
   blocks[goal] = 0
   var ring: List<Junction> = [goal], radius: Size = 0
   while not ring.is_empty() {
+    decreases unmeasured(blocks) + ring.size
     invariant blocks.size == junction_count and blocks[goal] == 0
     invariant every here in ring { blocks[here] == radius }
     invariant every here in 0..junction_count {
@@ -109,10 +110,13 @@ fn measure(roads: Roads, goal: Junction) -> List<Size?> {
   blocks
 }
 
+spec fn unmeasured(blocks: [Size?]) -> Int { blocks.count(distance => distance is none) }
+
 // Gives `radius` to each exit of the ring that has no distance yet, and returns those.
 fn widen(roads: Roads, ring: [Junction], radius: Size, edit blocks: List<Size?>) -> List<Junction> {
   proved require blocks.size == junction_count
   claim blocks.size == junction_count
+  claim unmeasured(blocks) + result.size == unmeasured(old blocks)
   claim every here in 0..junction_count {
     blocks[here] == if result.has(here) { some(radius) } else { (old blocks)[here] }
   }

@@ -41,6 +41,8 @@ pub spec fn has_tried_all(followers: [List<Size>], is_tried: [Bool], a: Int) -> 
   followers.get(a) is some(options) and every b in options { is_tried.get(b) == true }
 }
 
+spec fn gaps(previous: [Size?]) -> Int { previous.count(link => link is none) }
+
 // Also returns the marks of the last search, which are the evidence that no more links can be made.
 pub fn link_most(followers: [List<Size>]) -> (Links, List<Bool>) {
   proved require go_forward(followers)
@@ -52,11 +54,14 @@ pub fn link_most(followers: [List<Size>]) -> (Links, List<Bool>) {
   count = followers.size
   var links = Links { next: List.filled(count, none), previous: List.filled(count, none) }
   loop {
+    decreases gaps(links.previous)
     invariant links.fit(followers)
 
+    spec gaps_before = gaps(links.previous)
     var is_tried = List.filled(count, false), has_gained = false
     for a in 0..count {
       invariant links.fit(followers) and is_tried.size == count
+      invariant gaps(links.previous) + Int(has_gained) <= gaps_before
       invariant has_gained or links.are_stuck(followers, is_tried)
       invariant has_gained or every done in 0..a {
         links.next[done] is not none or has_tried_all(followers, is_tried, done)
@@ -75,8 +80,11 @@ pub fn link_most(followers: [List<Size>]) -> (Links, List<Bool>) {
 fn Links.find_next(edit self, a: Size, followers: [List<Size>], edit is_tried: List<Bool>) -> Bool {
   proved require go_forward(followers) and @fit(followers) and is_tried.size == followers.size
   proved require a < followers.size and @next[a] is none
+  decreases is_tried.count(tried => not tried)
+  claim is_tried.count(tried => not tried) <= (old is_tried).count(tried => not tried)
   claim @fit(followers) and is_tried.size == followers.size
   claim every b in 0..followers.size { is_tried[b] or not (old is_tried)[b] }
+  claim gaps(@previous) == gaps(old @previous) - Int(result)
   claim result or (self == old self and has_tried_all(followers, is_tried, a))
   claim result or every b in 0..followers.size {
     if is_tried[b] { (old is_tried)[b] or @is_dead_end(followers, is_tried, b) }
@@ -84,6 +92,7 @@ fn Links.find_next(edit self, a: Size, followers: [List<Size>], edit is_tried: L
 
   for place, b in followers[a] {
     invariant self == old self and is_tried.size == followers.size
+    invariant is_tried.count(tried => not tried) <= (old is_tried).count(tried => not tried)
     invariant every earlier in followers[a][..place] { is_tried[earlier] }
     invariant every c in 0..followers.size {
       if (old is_tried)[c] {

@@ -31,6 +31,7 @@ pub type Plan {
 
 pub fn Plan.new(take town: Town) -> Plan {
   claim identical(result.town, town)
+  claim terminates
 
   atlas = Atlas(town.roads)
   runs = runs.lay_out(town, atlas).sorted_by(run => run.start)

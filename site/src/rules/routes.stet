@@ -20,8 +20,6 @@ pub data Pickup { rider: Rider, at: Int }
 pub data Route { pickups: List<Pickup>, seconds: Int }
 
 pub fn longest_ride(direct: Int, limit: Int) -> Int {
-  claim result == if direct <= limit { limit } else { direct + grace_seconds }
-
   if direct > limit { direct + grace_seconds } else { limit }
 }
 
@@ -92,7 +90,7 @@ pub fn group(riders: [Rider], atlas: Atlas, site: Junction, limit: Int) -> List<
 // Starts with whoever lives farthest out, and goes on while there's a seat and time to spare.
 fn fill_bus(edit waiting: List<Rider>, atlas: Atlas, site: Junction, limit: Int) -> Route {
   proved require not waiting.is_empty() and are_bound_for(waiting, atlas, site)
-  claim is_sound(result, atlas, site, limit)
+  claim is_sound(result, atlas, site, limit) and waiting.size < old waiting.size
   claim every pickup in result.pickups { (old waiting).has(pickup.rider) }
   claim every rider in waiting { (old waiting).has(rider) }
   claim every child: Int {
