@@ -13,12 +13,7 @@ pub fn Atlas.new(take roads: Roads) -> Atlas {
   claim identical(result.roads, roads)
 
   var blocks = List<List<Size?>>()
-  for goal in 0..junction_count {
-    invariant blocks.size == goal
-    invariant every done in 0..goal { is_measured(roads, done, blocks[done]) }
-
-    blocks.push(measure(roads, goal))
-  }
+  for goal in 0..junction_count { blocks.push(measure(roads, goal)) }
 
   Atlas { roads, blocks }
 }

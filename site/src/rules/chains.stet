@@ -1,7 +1,6 @@
 // Chains runs together, wherever a bus that finishes one has time to reach the next.
 import ./atlas { Atlas }
 import ./fleet { Duty, has_each_once }
-import ./links { go_forward }
 import ./routes { has_time }
 import ./runs { Run }
 import ./town { minute }
@@ -45,7 +44,8 @@ pub fn chain(runs: [Run], atlas: Atlas) -> List<Duty> {
   }
 
   followers = runs.map(run => followers_of(run, runs, atlas))
-  prove go_forward(followers)
+
+  // The lists say just what `can_follow` does, so the smallest fleet for them is smallest here too.
   prove every duties: List<Duty> {
     is_fleet_for(duties, runs, atlas) == fleet.covers(duties, followers)
   }

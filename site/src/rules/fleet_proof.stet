@@ -43,6 +43,8 @@ proof fn none_is_smaller(duties: [Duty], evidence: Evidence) {
   }
 
   weights_add_up(duties, weights, weights.size)
+
+  // The fleet that was found has as many buses as the runs weigh.
   prove duties.size == weights.sum()
   prove every rival: List<Duty> {
     if covers(rival, evidence.followers) { weights.sum() <= rival.size }

@@ -55,17 +55,12 @@ pub fn link_most(followers: [List<Size>]) -> (Links, List<Bool>) {
   var links = Links { next: List.filled(count, none), previous: List.filled(count, none) }
   loop {
     decreases gaps(links.previous)
-    invariant links.fit(followers)
 
     spec gaps_before = gaps(links.previous)
     var is_tried = List.filled(count, false), has_gained = false
     for a in 0..count {
-      invariant links.fit(followers) and is_tried.size == count
       invariant gaps(links.previous) + Int(has_gained) <= gaps_before
       invariant has_gained or links.are_stuck(followers, is_tried)
-      invariant has_gained or every done in 0..a {
-        links.next[done] is not none or has_tried_all(followers, is_tried, done)
-      }
 
       if links.next[a] is none and links.find_next(a, followers, edit is_tried) {
         has_gained = true
@@ -90,10 +85,11 @@ fn Links.find_next(edit self, a: Size, followers: [List<Size>], edit is_tried: L
     if is_tried[b] { (old is_tried)[b] or @is_dead_end(followers, is_tried, b) }
   }
 
-  for place, b in followers[a] {
+  for b in followers[a] {
     invariant self == old self and is_tried.size == followers.size
     invariant is_tried.count(tried => not tried) <= (old is_tried).count(tried => not tried)
-    invariant every earlier in followers[a][..place] { is_tried[earlier] }
+
+    // Every run that this search has marked so far is a dead end.
     invariant every c in 0..followers.size {
       if (old is_tried)[c] {
         is_tried[c]

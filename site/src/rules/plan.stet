@@ -54,6 +54,8 @@ pub proof fn nobody_is_left_behind(plan: Plan, child: Size, school: Size, way: [
   claim seats_for(plan.runs, child) == 1
 
   no_way_is_quicker(plan.atlas, way, plan.town.children[child].home, plan.town.schools[school].site)
+
+  // So the atlas knows of this school, and the child is sent to it or to a nearer one.
   prove runs.drive_to(plan.town.schools[school], plan.town.children[child], plan.atlas) is not none
 }
 

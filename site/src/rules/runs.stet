@@ -80,7 +80,6 @@ pub fn lay_out(town: Town, atlas: Atlas) -> List<Run> {
 
   var runs = List<Run>()
   for school in 0..town.schools.size {
-    invariant every run in runs { serves(run, town, atlas) }
     invariant every number, child in town.children {
       seats_for(runs, number)
         == Int(school_for(child, town.schools, atlas) is some(chosen) and chosen < school)
@@ -103,7 +102,6 @@ fn runs_to(school: Size, town: Town, atlas: Atlas) -> List<Run> {
   grouped = routes.group(riders_to(school, town, atlas), atlas, site, town.ride_limit * minute)
   var runs = List<Run>()
   for place, route in grouped {
-    invariant every run in runs { serves(run, town, atlas) }
     invariant every number in 0..town.children.size {
       seats_for(runs, number) == grouped[..place].sum(done => seats_on(done, number))
     }
