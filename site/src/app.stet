@@ -5,8 +5,8 @@ import widgets/tooltips
 import ./views/help { Help }
 import ./views/map { TownMap }
 import ./views/panel { Panel }
-import ./views/toolbar { Toolbar }
 import ./views/timeline { Timeline }
+import ./views/toolbar { Toolbar }
 
 view Page() {
   <main class="dark" on.keydown={help.press(event)}>

@@ -10,10 +10,10 @@ import ./rules/grid
 import ./rules/plan { Plan }
 import ./rules/town { Level, hour, minute }
 import ./scene/houses
-import ./scene/targets
-import ./scene/spares { Spares }
-import ./scene/schools { clock_offset }
 import ./scene/scenery { Scenery }
+import ./scene/schools { clock_offset }
+import ./scene/spares { Spares }
+import ./scene/targets
 
 with test_tabs
 

@@ -8,7 +8,7 @@ import ./scene/land { Land }
 import ./state/district { first_seed }
 
 pub const first_town = founding.found(first_seed)
-pub const first_land = Land { river: first_town.river }
+pub const first_land = Land.of(first_town)
 
 // The GPU is drawn in software, so it only draws when a test is about to look.
 pub fn open_town() -> BrowserTab {

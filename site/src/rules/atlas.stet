@@ -28,6 +28,7 @@ pub fn Atlas.drive(self, from: Junction, to: Junction) -> Int? {
 // The junctions that a bus passes, including both ends. This shows that every time which `drive`
 // gives can really be driven.
 pub fn Atlas.way(self, from: Junction, to: Junction) -> List<Junction>? {
+  claim never panics
   claim (result is none) == (@drive(from, to) is none)
   claim if result is some(way) {
     @roads.is_way(way, from, to) and @drive(from, to) == some((way.size - 1) * seconds_per_block)

@@ -3,8 +3,11 @@
 // be undone exactly, and a shader can ask where on the grid its pixel is.
 import shading { Vec2, sin, vec2 }
 import ../rules/river { River }
+import ../rules/town { Town }
 
 pub data Land { river: River }
+
+pub fn Land.of(town: Town) -> Land { Land { river: town.river } }
 
 pub fn Land.to_map(self, on_grid: Vec2) -> Vec2 {
   x = on_grid.x + @eastward_bend(on_grid.y)

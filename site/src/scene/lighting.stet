@@ -1,6 +1,6 @@
 // Street lamps, which go out as the day comes, and the long shadows that take their place.
 import graphics { Fragment }
-import shading { Quad, Rgba, Vec2, random, rgb, smoothstep, vec2, white }
+import shading { Quad, Rgba, Vec2, random, rgb, smoothstep, white }
 import ../rules/grid { place_of }
 import ../rules/roads { Roads }
 import ./colors

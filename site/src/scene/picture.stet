@@ -6,12 +6,13 @@ import graphics { Fragment, Frame, RenderPass, Texture }
 import shading { Camera2d, Rgb, black, transparent }
 import ./air
 import ./buses { Bus }
-import ./trails
 import ./ground
+import ./houses { House }
 import ./marks { Mark }
 import ./scenery { Scenery }
 import ./stage { Stage }
 import ./streets
+import ./trails
 
 data Layers { shade: Texture, lights: Texture, trails: Texture }
 
@@ -27,41 +28,51 @@ pub data Shot {
 
 pub fn draw(canvas: HTMLCanvasElement, scenery: Scenery, shot: Shot) {
   var frame = Frame(canvas)
-  view = shot.view
-  var stage = Stage(scenery.land, shot.time, shot.beat, view.size.y / F32(frame.height))
+  var stage = Stage(scenery.land, shot.time, shot.beat, shot.view.size.y / F32(frame.height))
   stage.spotlit_bus = shot.spotlit_bus.map(bus => u32(bus))
-
   buses = Buffer.of(shot.buses)
 
-  // These layers are soft, so they can be small.
-  (width, height) = (frame.width.ceil_div(3), frame.height.ceil_div(3))
-  shade = frame.render_to_texture(width, height, transparent, (edit pass) => {
-    pass.camera = view
-    pass.draw_quads(
-      scenery.houses,
-      :sum,
-      it => it.shade_quad(),
-      (pixel, it) => it.shade_at(pixel.uv),
-    )
-  })
+  // The shade and the lights are soft, so they can be drawn small.
+  layers = Layers {
+    shade: layer(edit frame, shot.view, 3, (edit pass) => draw_shade(edit pass, scenery.houses)),
+    lights: layer(
+      edit frame,
+      shot.view,
+      3,
+      (edit pass) => draw_lights(edit pass, scenery, buses, stage),
+    ),
+    trails: layer(
+      edit frame,
+      shot.view,
+      1,
+      (edit pass) => stage.draw(edit pass, scenery.trails, blend: :max),
+    ),
+  }
 
-  lights = frame.render_to_texture(width, height, transparent, (edit pass) => {
-    pass.camera = view
-    draw_lights(edit pass, scenery, buses, stage)
-  })
-
-  loops = frame.render_to_texture(frame.width, frame.height, transparent, (edit pass) => {
-    pass.camera = view
-    stage.draw(edit pass, scenery.trails, blend: :max)
-  })
-
-  layers = Layers { shade, lights, trails: loops }
   frame.render_to_screen(black, (edit pass) => {
-    pass.camera = view
+    pass.camera = shot.view
     pass.fill(pixel => ground_at(pixel, scenery, layers, stage))
     draw_town(edit pass, scenery, buses, stage)
     stage.draw(edit pass, Buffer.of(shot.marks))
   })
+}
+
+// A texture of the same view as the screen's, whose pixels are `coarseness` times as wide.
+fn layer(
+  edit frame: Frame,
+  view: Camera2d,
+  coarseness: Size,
+  paint: fn(edit RenderPass),
+) -> Texture {
+  (width, height) = (frame.width.ceil_div(coarseness), frame.height.ceil_div(coarseness))
+  frame.render_to_texture(width, height, transparent, (edit pass) => {
+    pass.camera = view
+    paint(edit pass)
+  })
+}
+
+fn draw_shade(edit pass: RenderPass, houses: Buffer<House>) {
+  pass.draw_quads(houses, :sum, it => it.shade_quad(), (pixel, it) => it.shade_at(pixel.uv))
 }
 
 fn draw_lights(edit pass: RenderPass, scenery: Scenery, buses: Buffer<Bus>, stage: Stage) {

@@ -2,20 +2,20 @@
 // shaders animate it from the time of day alone.
 import gpu { Buffer }
 import shading { Vec2, vec2 }
-import ../rules/summary { Summary }
 import ../rules/commutes
 import ../rules/grid { place_of }
+import ../rules/plan { Plan }
+import ../rules/summary { Summary }
 import ./buses { Bus }
 import ./children { Walker }
-import ./schools { Peal, Schoolhouse }
 import ./depot { Depot }
-import ./journeys { Journey }
-import ./trails { Piece }
-import ../rules/plan { Plan }
 import ./houses { House }
+import ./journeys { Journey }
 import ./land { Land }
-import ./lighting { Shadow, Lamp }
+import ./lighting { Lamp, Shadow }
+import ./schools { Peal, Schoolhouse }
 import ./streets { Crossing }
+import ./trails { Piece }
 import ./trees { Tree }
 
 pub data Scenery {
@@ -37,7 +37,7 @@ pub data Scenery {
 
 pub fn Scenery.new(plan: Plan) -> Scenery {
   town = plan.town
-  land = Land { river: town.river }
+  land = Land.of(town)
   mornings = commutes.of(plan)
   homes = houses.all(town.children, mornings, land)
   schoolhouses = town.schools.map(school => Schoolhouse.of(school, land)).sorted_by(it => it.at.y)

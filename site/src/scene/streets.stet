@@ -1,5 +1,5 @@
 // The shape of the roads. Each pixel looks only at its nearest junction.
-import shading { Vec2, smoothstep, vec2 }
+import shading { Vec2, vec2 }
 import ../rules/grid { Junction }
 import ../rules/roads { Roads }
 import ./shapes

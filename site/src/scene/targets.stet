@@ -11,7 +11,7 @@ import ./shapes
 pub type Target = clock(school: Size) | school(Size) | house(child: Size) | road(Junction, Junction)
 
 pub fn at(town: Town, on_map: Vec2) -> Target? {
-  land = Land { river: town.river }
+  land = Land.of(town)
   for number in 0..town.schools.size {
     offset = on_map - site_of(town, number)
     if shapes.box(offset + vec2(0, 0.27), vec2(0.55, 0.22), 0) < 0 { return :school(number) }
@@ -34,7 +34,7 @@ fn road_at(town: Town, on_grid: Vec2) -> Target? {
 }
 
 pub fn site_of(town: Town, school: Size) -> Vec2 {
-  Land { river: town.river }.to_map(place_of(town.schools[school].site))
+  Land.of(town).to_map(place_of(town.schools[school].site))
 }
 
 pub fn clock_of(town: Town, school: Size) -> Vec2 { site_of(town, school) + clock_offset }

@@ -7,19 +7,15 @@ var chosen: Size? = none
 
 pub live mornings = commutes.of(district.plan)
 
-pub live child: Size? = if tools.tool == :hand
-    and not tools.is_gripping
-    and tools.target is some(:house(number)) {
-  number
-} else {
-  none
+pub live child: Size? = match (tools.tool, tools.target) {
+  (:hand, some(:house(number))) if not tools.is_gripping => number
+  else => none
 }
 
 // The bus whose whole morning is lit up. A new plan may have no bus of the chosen number.
-pub live followed: Size? = if @chosen is some(bus) and bus < district.plan.duties.size {
-  bus
-} else {
-  none
+pub live followed: Size? = match @chosen {
+  some(bus) if bus < district.plan.duties.size => bus
+  else => none
 }
 
 // Choosing the same bus again lets it go.

@@ -50,7 +50,7 @@ pub fn choose(chosen: Tool) {
 }
 
 pub fn junction_under(on_map: Vec2) -> Junction {
-  nearest_junction(Land { river: district.plan.town.river }.to_grid(on_map))
+  nearest_junction(Land.of(district.plan.town).to_grid(on_map))
 }
 
 pub fn press(at: Vec2) {

@@ -3,11 +3,11 @@ import shading { white }
 import ../rules/building
 import ../rules/grid { place_of }
 import ../scene/colors
-import ../scene/houses { alarm_red }
+import ../scene/houses { alarm_red, place_of_home }
 import ../scene/land { Land }
 import ../scene/marks { Mark }
 import ../scene/schools { clock_radius }
-import ../scene/targets
+import ../scene/targets { Target }
 import ../state/district
 import ../state/tools
 
@@ -21,32 +21,26 @@ pub live shape: Literal = match (tools.tool, tools.target) {
 }
 
 pub fn marks() -> List<Mark> {
-  match (tools.tool, tools.target) {
-    (:hand, some(:clock(school))) => [
-      Mark { at: targets.clock_of(district.plan.town, school), radius: clock_radius + 0.12 },
-    ]
-    (:hand, some(:house(child))) => [
-      Mark {
-        at: houses.place_of_home(district.plan.town.children[child], Land {
-          river: district.plan.town.river,
-        }),
-        radius: 0.26,
-      },
-    ]
-    (:hand, _) => []
-    (:erase, _) => if tools.pointer is some(at) {
-      [Mark { at, radius: 0.17, color: alarm_red }]
-    } else {
-      []
-    }
+  match tools.tool {
+    :hand => if tools.target is some(target) { ring_around(target) } else { [] }
+    :erase => [Mark { at: tools.pointer else return [], radius: 0.17, color: alarm_red }]
     else => survey_marks()
+  }
+}
+
+fn ring_around(target: Target) -> List<Mark> {
+  town = district.plan.town
+  match target {
+    :clock(school) => [Mark { at: targets.clock_of(town, school), radius: clock_radius + 0.12 }]
+    :house(child) => [Mark { at: place_of_home(town.children[child], Land.of(town)), radius: 0.26 }]
+    :school(_) | :road(_, _) => []
   }
 }
 
 // A dot for each junction that can be built at, and a ring around the one that's pointed at.
 fn survey_marks() -> List<Mark> {
   town = district.plan.town
-  land = Land { river: town.river }
+  land = Land.of(town)
   sites = grid.all_junctions()
     .filter(site => tools.tool == :road or building.obstacle(town, site) is none)
   var dots = sites.map(site => Mark { at: land.to_map(place_of(site)), radius: 0, opacity: 0.55 })

@@ -9,7 +9,7 @@ import ../state/viewport
 
 pub view Labels() {
   town = district.plan.town
-  land = Land { river: town.river }
+  land = Land.of(town)
 
   for school in town.schools key school.name {
     <Label at={land.to_map(place_of(school.site)) + clock_offset + vec2(clock_radius + 0.12, 0)}>

@@ -5,18 +5,18 @@ import graphics
 import shading { Vec2 }
 import extra/gestures
 import extra/zoomable/buttons { Buttons }
+import ../scene/camera
 import ../scene/marks { Mark }
-import ../scene/spares { Spares }
-import ../scene/targets
-import ../state/spotlight
-import ./caption { Caption }
 import ../scene/picture { Shot }
 import ../scene/scenery { Scenery }
+import ../scene/spares { Spares }
+import ../scene/targets
 import ../state/district
 import ../state/morning
-import ../state/viewport
+import ../state/spotlight
 import ../state/tools
-import ../scene/camera
+import ../state/viewport
+import ./caption { Caption }
 import ./cursor
 import ./labels { Labels }
 

@@ -1,8 +1,8 @@
 import shading { vec2 }
 import test_tabs { css }
 import ../looking {
-  bells, color_on_grid, drag_on_grid, drag_on_map, first_land, first_town, is_yellow, color_on_map,
-  redraw, look_at_time, open_town, pixel_of, point_at, seats,
+  bells, color_on_grid, color_on_map, drag_on_grid, drag_on_map, first_land, first_town, is_yellow,
+  look_at_time, open_town, pixel_of, point_at, redraw, seats,
 }
 import ../rules/plan { Plan }
 import ../rules/town { hour, minute }

@@ -1,4 +1,4 @@
-import test_tabs { BrowserTab, css, becomes_true, open_tab, wait }
+import test_tabs { BrowserTab, becomes_true, css, open_tab, wait }
 import ../rules/town { hour }
 
 with test_tabs

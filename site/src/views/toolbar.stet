@@ -1,9 +1,9 @@
 // The tools above the map.
 import icons { Icon }
 import ../state/chimes
-import ./help
 import ../state/district
 import ../state/tools { Tool }
+import ./help
 
 fn icon_of(tool: Tool) -> icons.Drawing {
   match tool {
