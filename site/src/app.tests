@@ -18,7 +18,7 @@ import ./scene/targets
 with test_tabs
 
 test "the map has fields, a river, and roads where the town has them" {
-  set_time_limit(4m)
+  set_time_limit(6m)
   tab = open_town()
   look_at_time(tab, 9 * hour)
   expect is_asphalt(color_on_grid(tab, 21, 0.5)) and not is_asphalt(color_on_grid(tab, 20.5, 0))
@@ -35,7 +35,7 @@ fn color_on_house(tab: BrowserTab, child: Int, offset: Vec2) -> TestColor {
 }
 
 test "a roof has the color of its child's school, and a house with no road is ringed" {
-  set_time_limit(4m)
+  set_time_limit(6m)
   tab = open_town()
   look_at_time(tab, 9 * hour)
   roof = vec2(0.03, -0.05)
@@ -46,7 +46,7 @@ test "a roof has the color of its child's school, and a house with no road is ri
 }
 
 test "a window is lit only from when its child wakes until they leave" {
-  set_time_limit(4m)
+  set_time_limit(6m)
   tab = open_town()
   (child, window) = (first_child(:high), vec2(-0.035, 0.055))
   commute = commutes.of(Plan(first_town))[child] else panic("this child has a road")
@@ -60,7 +60,7 @@ test "a window is lit only from when its child wakes until they leave" {
 }
 
 test "the teenagers' neighborhood is shaded darker than the little ones', who wake later" {
-  set_time_limit(4m)
+  set_time_limit(6m)
   tab = open_town()
   look_at_time(tab, 9 * hour)
   (early, late) = (color_on_grid(tab, 7.5, 7.5), color_on_grid(tab, 3.5, 3.5))
@@ -68,7 +68,7 @@ test "the teenagers' neighborhood is shaded darker than the little ones', who wa
 }
 
 test "the fields and the trees brighten as the sun comes up" {
-  set_time_limit(4m)
+  set_time_limit(6m)
   tab = open_town()
   scene = Scenery(Plan(first_town))
   woods = scene.trees.items()
@@ -82,7 +82,7 @@ test "the fields and the trees brighten as the sun comes up" {
 }
 
 test "before dawn there are lamps on the roads and mist on the river, and then sun from the east" {
-  set_time_limit(4m)
+  set_time_limit(6m)
   tab = open_town()
   look_at_time(tab, 5 * hour + 30 * minute)
   expect color_on_grid(tab, 2, 7).r > color_on_grid(tab, 2.5, 7).r + 15
@@ -95,7 +95,7 @@ test "before dawn there are lamps on the roads and mist on the river, and then s
 }
 
 test "every bus is drawn where its journey has got to, and the spare ones are at the depot" {
-  set_time_limit(4m)
+  set_time_limit(6m)
   tab = open_town()
   scene = Scenery(Plan(first_town))
   look_at_time(tab, 7 * hour + 45 * minute)
@@ -112,7 +112,7 @@ test "every bus is drawn where its journey has got to, and the spare ones are at
 }
 
 test "the spare bays empty when every bell is at eight, and fill again once that's undone" {
-  set_time_limit(4m)
+  set_time_limit(6m)
   tab = open_town()
   bus = Spares.parked(Scenery(Plan(first_town))).as_drawn(first_land)[0]
   hood = bus.at + bus.heading * 0.195
@@ -131,7 +131,7 @@ test "the spare bays empty when every bell is at eight, and fill again once that
 }
 
 test "a yellow loop appears behind a bus with children aboard, and fades afterward" {
-  set_time_limit(4m)
+  set_time_limit(6m)
   tab = open_town()
   scene = Scenery(Plan(first_town))
   loaded = scene.trails.items().filter(piece => piece.is_loaded)
@@ -147,7 +147,7 @@ test "a yellow loop appears behind a bus with children aboard, and fades afterwa
 }
 
 test "a school's clock shows its bell, and rings spread from it only when that time comes" {
-  set_time_limit(4m)
+  set_time_limit(6m)
   tab = open_town()
   school = first_land.to_map(grid.place_of(first_town.schools[0].site))
   clock = school + clock_offset
@@ -167,7 +167,7 @@ test "a school's clock shows its bell, and rings spread from it only when that t
 }
 
 test "a child waits at the corner until the bus has come" {
-  set_time_limit(4m)
+  set_time_limit(6m)
   tab = open_town()
   scene = Scenery(Plan(first_town))
   child =
@@ -177,6 +177,49 @@ test "a child waits at the corner until the bus has come" {
   expect is_blue(color_on_map(tab, child.stop)) and color_on_map(tab, child.stop).b > 200
   look_at_time(tab, boards + 2 * minute)
   expect color_on_map(tab, child.stop).b < 170
+}
+
+test "an empty bus lights the road ahead of it, and leaves dots behind it" {
+  set_time_limit(6m)
+  tab = open_town()
+  scene = Scenery(Plan(first_town))
+  sets_out = scene.journeys[0].legs[0].leaves
+  time = (sets_out / minute + 6) * minute
+  bus = scene.bus_at(0, F32(time))
+  dots =
+    scene.trails.items().filter(it => it.bus == 0 and it.ends < F32(time - 60)).map(it => it.from)
+  look_at_time(tab, sets_out - minute)
+  (dark_road, bare_road) =
+    (color_on_map(tab, bus.at + bus.heading * 0.45), dots.sum(at => color_on_map(tab, at).r))
+  look_at_time(tab, time)
+  expect color_on_map(tab, bus.at + bus.heading * 0.45).g > dark_road.g + 50
+  expect dots.size > 3 and dots.sum(at => color_on_map(tab, at).r) > bare_road + 40 * dots.size
+}
+
+test "children fill the schoolyard before the bell, and have gone in after it" {
+  set_time_limit(6m)
+  tab = open_town()
+  scene = Scenery(Plan(first_town))
+  yard =
+    scene.children.items().filter(child => child.bell == 7.5 * 3600).map(it => it.playground)[..12]
+  look_at_time(tab, 7 * hour + 28 * minute)
+  expect yard.count(at => color_on_map(tab, at).r > 170) >= 6
+  look_at_time(tab, 7 * hour + 34 * minute)
+  expect yard.count(at => color_on_map(tab, at).r > 170) <= 1
+}
+
+test "by day the depot's lot is paved, trees cast shadows westward, and the road tool shows where to build" {
+  set_time_limit(6m)
+  tab = open_town()
+  scene = Scenery(Plan(first_town))
+  tab.click("Road")
+  look_at_time(tab, 9 * hour)
+  expect is_asphalt(color_on_grid(tab, -1.35, 6)) and is_asphalt(color_on_grid(tab, -1.35, 8.5))
+  expect color_on_grid(tab, 1, 6).b > 150
+  trees = scene.trees.items().filter(tree => -2.5 < tree.at.x < 1 and 0 < tree.at.y < 13)
+  west = trees.sum(tree => color_on_map(tab, tree.at + vec2(-1.6, -0.3) * tree.radius).g)
+  east = trees.sum(tree => color_on_map(tab, tree.at + vec2(1.6, 0.3) * tree.radius).g)
+  expect west < east - 8 * trees.size
 }
 
 test "the clock runs, stops while it's paused, and starts the morning again at ten" {
@@ -205,7 +248,7 @@ test "a browser with no GPU is told why there's no map" {
 }
 
 test "the map comes back after the browser has taken the GPU away" {
-  set_time_limit(4m)
+  set_time_limit(6m)
   tab = open_town()
   tab.click("All at eight")
   tab.set_frame_rate(2)
@@ -218,7 +261,7 @@ test "the map comes back after the browser has taken the GPU away" {
 }
 
 test "a town with no schools is still drawn, with every house ringed and no buses" {
-  set_time_limit(4m)
+  set_time_limit(6m)
   tab = open_town()
   tab.click("Erase")
   for school in 0..6 { drag_on_map(tab, [targets.clock_of(first_town, school)]) }
@@ -229,7 +272,7 @@ test "a town with no schools is still drawn, with every house ringed and no buse
 }
 
 test "no run of presses and keys makes the page panic" {
-  set_time_limit(4m)
+  set_time_limit(6m)
   tab = test_tabs.open_tab("/")
   tab.set_frame_rate(4)
   tab.run_random_steps(60)

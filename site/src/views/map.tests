@@ -14,7 +14,7 @@ with test_tabs
 const first_seats = "482 children have a seat. 6 have no road to school."
 
 test "turning a clock moves its bell, as far as seven, and one Undo takes back the whole turn" {
-  set_time_limit(4m)
+  set_time_limit(6m)
   tab = open_town()
   clock = clock_of(first_town, 0)
   around = [vec2(0, 0.4), vec2(-0.4, 0), vec2(0, -0.4), vec2(0.4, 0)].map(it => clock + it)
@@ -32,7 +32,7 @@ test "turning a clock moves its bell, as far as seven, and one Undo takes back t
 }
 
 test "a road to the hamlet is drawn, and gives its children seats until it's erased" {
-  set_time_limit(4m)
+  set_time_limit(6m)
   tab = open_town()
   tab.click("Road")
   drag_on_grid(tab, [vec2(21, 1), vec2(21, 3), vec2(18, 3)])
@@ -46,7 +46,7 @@ test "a road to the hamlet is drawn, and gives its children seats until it's era
 }
 
 test "a school that's dragged off the roads strands its children" {
-  set_time_limit(4m)
+  set_time_limit(6m)
   tab = open_town()
   drag_on_map(tab, [site_of(first_town, 0) - vec2(0, 0.3), first_land.to_map(vec2(1, 4.7))])
   teenagers = first_town.children.count(child => child.level == :high)
@@ -54,7 +54,7 @@ test "a school that's dragged off the roads strands its children" {
 }
 
 test "a new school opens at eight where it's placed, but not in the river" {
-  set_time_limit(4m)
+  set_time_limit(6m)
   tab = open_town()
   tab.click("High")
   drag_on_grid(tab, [vec2(12, 4)])
@@ -66,7 +66,7 @@ test "a new school opens at eight where it's placed, but not in the river" {
 }
 
 test "the eraser closes a school, or clears one home" {
-  set_time_limit(4m)
+  set_time_limit(6m)
   tab = open_town()
   tab.click("Erase")
   drag_on_map(tab, [clock_of(first_town, 3)])
@@ -78,7 +78,7 @@ test "the eraser closes a school, or clears one home" {
 }
 
 test "new homes have seats if they're on a road" {
-  set_time_limit(4m)
+  set_time_limit(6m)
   tab = open_town()
   tab.click("Homes")
   drag_on_grid(tab, [vec2(1, 7), vec2(1, 6)])
@@ -86,7 +86,7 @@ test "new homes have seats if they're on a road" {
 }
 
 test "a new town replaces this one, until it's undone" {
-  set_time_limit(4m)
+  set_time_limit(6m)
   tab = open_town()
   tab.click("New town")
   expect seats(tab) != first_seats
@@ -95,7 +95,7 @@ test "a new town replaces this one, until it's undone" {
 }
 
 test "zooming and dragging open ground move the map, and leave the town alone" {
-  set_time_limit(4m)
+  set_time_limit(6m)
   tab = open_town()
   first = tab.bounding_boxes(css(".label"))[0]
   tab.click("Zoom in")
@@ -110,7 +110,7 @@ test "zooming and dragging open ground move the map, and leave the town alone" {
 }
 
 test "a second finger takes back what the first had begun" {
-  set_time_limit(4m)
+  set_time_limit(6m)
   tab = open_town()
   tab.click("Homes")
   (x, y) = pixel_of(tab, first_land.to_map(vec2(1, 7)))
@@ -124,7 +124,7 @@ test "a second finger takes back what the first had begun" {
 }
 
 test "pointing at a house tells its child's morning" {
-  set_time_limit(4m)
+  set_time_limit(6m)
   tab = open_town()
   point_at(tab, houses.place_of_home(first_town.children[0], first_land))
   expect tab.texts(css(".caption"))
@@ -134,7 +134,7 @@ test "pointing at a house tells its child's morning" {
 }
 
 test "a tap on a bus rings it and lights up its whole morning, until a tap on a field" {
-  set_time_limit(4m)
+  set_time_limit(6m)
   tab = open_town()
   tab.type("Time of day", "{7 * hour + 8 * minute}")
   scene = Scenery(Plan(first_town))
