@@ -79,6 +79,12 @@ test "the fields and the trees brighten as the sun comes up" {
   (field, crown) = (color_on_grid(tab, 1.5, 6.5), color_on_map(tab, tree.at))
   expect 2 * dark_field.g < field.g and 2 * dark_tree.g < crown.g
   expect crown.b < field.b - 10
+
+  // Nothing else out in the country is orange.
+  autumn = woods.filter(it => it.color.r > 0.35 and 0 < it.at.x < 21 and 0 < it.at.y < 13)
+  expect autumn.size > 5
+    and autumn.count(it => color_on_map(tab, it.at).r > color_on_map(tab, it.at).g + 15)
+      > autumn.size / 2
 }
 
 test "before dawn there are lamps on the roads and mist on the river, and then sun from the east" {
@@ -156,8 +162,9 @@ test "a school's clock shows its bell, and rings spread from it only when that t
   expect is_red(color_on_map(tab, clock + vec2(0.43, 0)))
   expect is_red(color_on_map(tab, school + vec2(0.4, -0.47)))
 
-  // At half past, the minute hand points straight down.
+  // At half past, the minute hand points straight down, and the hour hand down and to the left.
   expect brightness(color_on_map(tab, clock + vec2(0, 0.2))) < 400
+  expect brightness(color_on_map(tab, clock + vec2(-0.11, 0.11))) < 400
   expect brightness(color_on_map(tab, clock + vec2(0, -0.2))) > 650
 
   // A minute after the bell, the first ring is 2.38 blocks out.
@@ -186,14 +193,16 @@ test "an empty bus lights the road ahead of it, and leaves dots behind it" {
   sets_out = scene.journeys[0].legs[0].leaves
   time = (sets_out / minute + 6) * minute
   bus = scene.bus_at(0, F32(time))
-  dots =
-    scene.trails.items().filter(it => it.bus == 0 and it.ends < F32(time - 60)).map(it => it.from)
+  pieces = scene.trails.items().filter(it => it.bus == 0 and it.ends < F32(time - 60))
   look_at_time(tab, sets_out - minute)
-  (dark_road, bare_road) =
-    (color_on_map(tab, bus.at + bus.heading * 0.45), dots.sum(at => color_on_map(tab, at).r))
+  dark_road = color_on_map(tab, bus.at + bus.heading * 0.45)
   look_at_time(tab, time)
   expect color_on_map(tab, bus.at + bus.heading * 0.45).g > dark_road.g + 50
-  expect dots.size > 3 and dots.sum(at => color_on_map(tab, at).r) > bare_road + 40 * dots.size
+
+  // There's a dot at the start of each piece, and a gap in its middle.
+  dots = pieces.sum(piece => color_on_map(tab, piece.from).r)
+  gaps = pieces.sum(piece => color_on_map(tab, piece.from.mix(piece.to, 0.5)).r)
+  expect pieces.size > 3 and dots > gaps + 40 * pieces.size
 }
 
 test "children fill the schoolyard before the bell, and have gone in after it" {
