@@ -1,13 +1,17 @@
 // The town's roads. Each is one block long, and can be driven in both directions.
-import ./grid { Junction, junction_count }
+import ./grid { Junction, are_next_door, junction_count }
 
 // `exits` lists, for each junction, the junctions that its roads lead to.
 pub type Roads { pub readonly exits: List<List<Junction>> } where exits.size == junction_count
   claim every from in 0..junction_count {
-    every to in @exits[from] { @exits[to].has(from) }
+    every to in @exits[from] { are_next_door(from, to) and @exits[to].has(from) }
   }
 
-pub fn Roads.new() -> Roads { Roads { exits: List.filled(junction_count, []) } }
+pub fn Roads.new() -> Roads {
+  claim every a: Junction, b: Junction { not result.joins(a, b) }
+
+  Roads { exits: List.filled(junction_count, []) }
+}
 
 pub fn Roads.joins(self, a: Junction, b: Junction) -> Bool { @exits[a].has(b) }
 
@@ -22,11 +26,38 @@ pub spec fn Roads.is_way(self, way: [Junction], from: Junction, to: Junction) ->
 
 // Lays a road from one junction to the other, as straight as the grid allows.
 pub fn Roads.build(edit self, from: Junction, to: Junction) {
+  spec laid = grid.line_between(from, to)
+  claim @is_way(laid, from, to)
+
+  // No road is lost, and none is laid off the line.
+  claim every a: Junction, b: Junction {
+    @joins(a, b) == ((old self).joins(a, b) or is_on(laid, a, b))
+  }
+
   line = grid.line_between(from, to)
-  for step in 1..line.size { @join(line[step - 1], line[step]) }
+  for step in 1..line.size {
+    invariant every a: Junction, b: Junction {
+      @joins(a, b) == ((old self).joins(a, b) or is_on(line[..step], a, b))
+    }
+
+    @join(line[step - 1], line[step])
+  }
+}
+
+spec fn is_on(line: [Junction], a: Junction, b: Junction) -> Bool {
+  any step in 1..line.size { are_the_same_road(line[step - 1], line[step], a, b) }
+}
+
+spec fn are_the_same_road(a: Junction, b: Junction, c: Junction, d: Junction) -> Bool {
+  (a == c and b == d) or (a == d and b == c)
 }
 
 fn Roads.join(edit self, a: Junction, b: Junction) {
+  proved require are_next_door(a, b)
+  claim every c: Junction, d: Junction {
+    @joins(c, d) == ((old self).joins(c, d) or are_the_same_road(a, b, c, d))
+  }
+
   if @joins(a, b) { return }
   @exits[a].push(b)
   @exits[b].push(a)
@@ -34,6 +65,9 @@ fn Roads.join(edit self, a: Junction, b: Junction) {
 
 pub fn Roads.remove(edit self, a: Junction, b: Junction) {
   claim not @joins(a, b) and not @joins(b, a)
+  claim every c: Junction, d: Junction {
+    are_the_same_road(a, b, c, d) or @joins(c, d) == (old self).joins(c, d)
+  }
 
   @exits[a].retain(exit => exit != b)
   @exits[b].retain(exit => exit != a)
