@@ -7,10 +7,9 @@ test "two schools that start together need two buses" {
   expect plan.runs.map(run => run.arrival()) == [eight_o_clock - 5 * minute; 2]
 }
 
-test "one bus will do as soon as there's time for it, to the second" {
-  // It unloads for 120 seconds, drives six blocks in 270, boards in 12, and drives four in 180.
-  expect Plan(two_schools(eight_o_clock + 582)).duties == [[0, 1]]
-  expect Plan(two_schools(eight_o_clock + 581)).duties.size == 2
+test "one bus will do at the first bell that leaves time for it" {
+  expect Plan(two_schools(eight_o_clock + 10 * minute)).duties == [[0, 1]]
+  expect Plan(two_schools(eight_o_clock + 5 * minute)).duties.size == 2
 }
 
 test "a bus can't be shared across a gap in the road, however long it has" {

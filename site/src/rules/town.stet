@@ -11,7 +11,7 @@ pub const earliest_bell = 7 * hour
 pub const latest_bell = 9 * hour + 30 * minute
 pub const eight_o_clock = 8 * hour
 pub const bell_step = 5 * minute
-pub type Bell = Int where earliest_bell <= it <= latest_bell
+pub type Bell = Int where earliest_bell <= it <= latest_bell and it % bell_step == 0
 
 pub type RideMinutes = Int where 10 <= it <= 45
 
@@ -49,7 +49,15 @@ pub fn Town.spare_name(self) -> Text? {
 
 // The time that a school's clock can be set to which is nearest to this one.
 pub fn nearest_bell(time: Int) -> Bell {
+  claim never panics
+  claim every other: Bell { (result - time).abs() <= (other - time).abs() }
+
   (time.clamp(earliest_bell, latest_bell) + bell_step / 2) / bell_step * bell_step
+}
+
+// The numbers are written out, so that this fails if a constant stops agreeing with the README.
+pub proof fn bells_are_from_seven_to_half_past_nine_in_fives(time: Int) {
+  claim (Bell.of(time) is not none) == (7 * 3600 <= time <= 9 * 3600 + 1800 and time % 300 == 0)
 }
 
 // A time of day such as "7:05".
