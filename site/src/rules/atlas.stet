@@ -4,6 +4,9 @@ import ./roads { Roads }
 
 pub const seconds_per_block = 45
 
+// A shortest way never passes a junction twice.
+pub const longest_drive = (junction_count - 1) * seconds_per_block
+
 // `blocks[goal][from]` is the length of the shortest way, or none if there's no way at all.
 pub type Atlas { pub readonly roads: Roads, blocks: List<List<Size?>> }
   where blocks.size == junction_count
@@ -20,7 +23,7 @@ pub fn Atlas.new(take roads: Roads) -> Atlas {
 
 // The seconds that it takes to drive by the shortest way, or none if no road leads there.
 pub fn Atlas.drive(self, from: Junction, to: Junction) -> Int? {
-  claim if result is some(seconds) { seconds >= 0 }
+  claim if result is some(seconds) { 0 <= seconds <= longest_drive }
 
   (try @blocks[to][from]) * seconds_per_block
 }
@@ -29,6 +32,7 @@ pub fn Atlas.drive(self, from: Junction, to: Junction) -> Int? {
 // gives can really be driven.
 pub fn Atlas.way(self, from: Junction, to: Junction) -> List<Junction>? {
   claim never panics
+  claim terminates
   claim (result is none) == (@drive(from, to) is none)
   claim if result is some(way) {
     @roads.is_way(way, from, to) and @drive(from, to) == some((way.size - 1) * seconds_per_block)
@@ -60,7 +64,9 @@ pub proof fn no_way_is_quicker(atlas: Atlas, way: [Junction], from: Junction, to
 
 spec fn is_measured(roads: Roads, goal: Junction, blocks: [Size?]) -> Bool {
   blocks.size == junction_count and blocks[goal] == 0 and every here in 0..junction_count {
-    leads_to_goal(roads, goal, blocks, here) and has_spread(roads, blocks, here)
+    leads_to_goal(roads, goal, blocks, here)
+      and has_spread(roads, blocks, here)
+      and if blocks[here] is some(far) { far < junction_count }
   }
 }
 
@@ -92,11 +98,12 @@ fn measure(roads: Roads, goal: Junction) -> List<Size?> {
   while not ring.is_empty() {
     decreases unmeasured(blocks) + ring.size
     invariant blocks.size == junction_count and blocks[goal] == 0
+    invariant ring.is_empty() or radius + unmeasured(blocks) < junction_count
     invariant every here in ring { blocks[here] == radius }
     invariant every here in 0..junction_count {
       leads_to_goal(roads, goal, blocks, here)
         and (ring.has(here) or has_spread(roads, blocks, here))
-        and if blocks[here] is some(far) { far <= radius }
+        and if blocks[here] is some(far) { far <= radius and far < junction_count }
     }
 
     radius += 1

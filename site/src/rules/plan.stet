@@ -7,6 +7,8 @@ import ./grid { Junction }
 import ./runs { Run, school_for, seats_for, serves }
 import ./town { Town }
 
+part promises
+
 // `runs` are in the order that they start, and `duties` has one duty for each bus.
 pub type Plan {
   pub readonly town: Town,

@@ -33,4 +33,21 @@ test "a child who lives beyond the limit still gets a seat, and shares the bus" 
   expect routes_from([21, 20, 4], 10 * minute).map(homes_on) == [[21, 20, 4]]
 }
 
+test "a child who lives beyond the limit rides five minutes more than the direct drive at most" {
+  // The side road is two blocks long, so it takes 180 seconds there and back. That leaves time for
+  // ten of its children to board, and not for an eleventh.
+  var roads = Roads()
+  side_road = 2 * grid.columns + 18
+  roads.build(0, 21)
+  roads.build(18, side_road)
+  var riders: List<Rider> = [Rider { child: 0, home: 21, direct: 21 * 45 }]
+  for child in 1..=11 {
+    riders.push(Rider { child, home: side_road, direct: 20 * 45 })
+  }
+
+  [first, second] = group(riders, Atlas(roads), 0, 10 * minute) else panic("it takes two buses")
+  expect first.seconds - first.pickups[0].at == 21 * 45 + 5 * 60
+  expect (first.pickups.size, second.pickups.size) == (11, 1)
+}
+
 test "a school with no children needs no bus" { expect routes_from([], 30 * minute).is_empty() }
