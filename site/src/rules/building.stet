@@ -9,8 +9,42 @@ pub table Refusal  | reason: Str {
   nowhere_to_move  | "The families who live there have nowhere to move to."
 }
 
+// Whether a junction is on dry land, and has no school or depot.
+spec fn is_open(town: Town, site: Junction) -> Bool {
+  town.river.leaves_room_at(site)
+    and site != town.depot
+    and every school in town.schools { school.site != site }
+}
+
+spec fn is_lived_at(town: Town, site: Junction) -> Bool {
+  any child in town.children { child.home == site }
+}
+
+spec fn is_vacant(town: Town, site: Junction) -> Bool {
+  is_open(town, site) and not is_lived_at(town, site)
+}
+
+// The harm that building must never do is to put one thing on another, or in the river. Two schools
+// can't share a name either, since the page tells them apart by it.
+spec fn is_tidy(town: Town) -> Bool {
+  every number, child in town.children {
+    is_open(town, child.home) and every other in 0..number {
+      town.children[other].home != child.home or town.children[other].lot != child.lot
+    }
+  }
+    and every number, school in town.schools {
+      town.river.leaves_room_at(school.site)
+        and school.site != town.depot
+        and every other in 0..number {
+          town.schools[other].site != school.site and town.schools[other].name != school.name
+        }
+    }
+}
+
 // Why nothing can be built at this junction, if there's a reason.
 pub fn obstacle(town: Town, site: Junction) -> Refusal? {
+  claim (result is none) == is_open(town, site)
+
   if not town.river.leaves_room_at(site) { return :in_the_river }
   if site == town.depot or town.schools.any(school => school.site == site) { return :taken }
   none
@@ -21,8 +55,50 @@ spec fn are_the_same_children(before: [Child], after: [Child]) -> Bool {
   after.size == before.size and every number, child in after { child.level == before[number].level }
 }
 
+// `after` is the town's children once `site` has been cleared. Those who lived there have moved
+// together to the best vacant junction, each to the same lot, and nobody else has moved.
+spec fn are_rehoused(town: Town, site: Junction, after: [Child]) -> Bool {
+  after.size == town.children.size and every number, child in town.children {
+    if child.home == site {
+      after[number] == Child { ..child, home: after[number].home }
+        and is_best_home(town, site, after[number].home)
+        and every other, neighbor in town.children {
+          if neighbor.home == site { after[other].home == after[number].home }
+        }
+    } else {
+      after[number] == child
+    }
+  }
+}
+
+// A junction on a road is better than one that isn't, and otherwise the nearer is better.
+spec fn is_best_home(town: Town, site: Junction, home: Junction) -> Bool {
+  is_vacant(town, home) and every other: Junction {
+    if is_vacant(town, other) {
+      if town.roads.reaches(other) == town.roads.reaches(home) {
+        blocks_apart(home, site) <= blocks_apart(other, site)
+      } else {
+        town.roads.reaches(home)
+      }
+    }
+  }
+}
+
+spec fn can_be_cleared(town: Town, site: Junction) -> Bool {
+  not is_lived_at(town, site) or any home: Junction { is_vacant(town, home) }
+}
+
 pub fn with_new_school(town: Town, level: Level, site: Junction) -> Town {
+  claim succeeds
+    == (town.spare_name() is not none and is_open(town, site) and can_be_cleared(town, site))
   claim if succeeds { are_the_same_children(town.children, result.children) }
+  claim if succeeds { are_rehoused(town, site, result.children) }
+  claim if succeeds and is_tidy(town) { is_tidy(result) }
+  claim if succeeds {
+    town.spare_name() is some(name)
+      and result.schools == town.schools + [School { name, level, site, bell: 8 * 3600 }]
+      and identical(result, Town { ..town, schools: result.schools, children: result.children })
+  }
 
   name = town.spare_name() else fail Refusal.too_many_schools
   if obstacle(town, site) is some(refusal) { fail refusal }
@@ -33,7 +109,24 @@ pub fn with_new_school(town: Town, level: Level, site: Junction) -> Town {
 }
 
 pub fn with_school_moved(town: Town, school: Size, site: Junction) -> Town {
+  require school < town.schools.size
+  spec stays = town.schools[school].site == site
+  claim if succeeds { stays or is_open(town, site) }
+  claim if stays or (is_open(town, site) and can_be_cleared(town, site)) { succeeds }
   claim if succeeds { are_the_same_children(town.children, result.children) }
+  claim if succeeds and stays { identical(result, town) }
+  claim if succeeds and not stays {
+    are_rehoused(Town { ..town, schools: result.schools }, site, result.children)
+  }
+
+  claim if succeeds and is_tidy(town) { is_tidy(result) }
+  claim if succeeds {
+    identical(result, Town { ..town, schools: result.schools, children: result.children })
+      and result.schools.size == town.schools.size
+      and every number, before in town.schools {
+        result.schools[number] == if number == school { School { ..before, site } } else { before }
+      }
+  }
 
   if town.schools[school].site == site { return town }
   if obstacle(town, site) is some(refusal) { fail refusal }
@@ -45,7 +138,9 @@ pub fn with_school_moved(town: Town, school: Size, site: Junction) -> Town {
 
 // The families on a school's site move to the nearest empty junction, on a road if there's one.
 fn rehoused(town: Town, site: Junction) -> List<Child> {
+  claim succeeds == can_be_cleared(town, site)
   claim if succeeds { are_the_same_children(town.children, result) }
+  claim if succeeds { are_rehoused(town, site, result) }
 
   homes = Set.of(town.children.map(child => child.home))
   if not homes.has(site) { return town.children }
@@ -57,6 +152,18 @@ fn rehoused(town: Town, site: Junction) -> List<Child> {
 
 // Moves a child into each empty lot at a junction. The ages take turns.
 pub fn with_homes(town: Town, home: Junction) -> Town {
+  claim succeeds == is_open(town, home)
+  claim if succeeds and is_tidy(town) { is_tidy(result) }
+  claim if succeeds {
+    identical(result, Town { ..town, children: result.children })
+      and result.children.size >= town.children.size
+      and result.children[..town.children.size] == town.children
+      and every child in result.children[town.children.size..] { child.home == home }
+      and every lot in 0..4 {
+        any child in result.children { child.home == home and child.lot == lot }
+      }
+  }
+
   if obstacle(town, home) is some(refusal) { fail refusal }
   var built = town
   for lot in 0..lots_per_junction {

@@ -10,6 +10,23 @@ test "a family in a new school's way moves to the nearest empty junction on a ro
   expect built.children.map(child => Int(child.home)) == [3, 6]
 }
 
+test "families who are moved keep their own lots, and their neighbors stay where they are" {
+  town = with_homes(with_homes(village(), 4), 3)
+  for built in [with_new_school(town, :middle, 4), with_school_moved(town, 1, 4)] {
+    expect built.children.map(child => Int(child.home)) == [5, 6, 5, 5, 5, 3, 3, 3, 3]
+    expect built.children.map(child => Int(child.lot)) == [0, 0, 1, 2, 3, 0, 1, 2, 3]
+  }
+}
+
+test "a family moves a long way to stay on a road, and into a field only if the roads are full" {
+  var town = village()
+  for home in [1, 2, 3, 5, 7] { town = with_homes(town, home) }
+  expect with_new_school(town, :middle, 4).children[0].home == 8
+
+  for home in [8, 9] { town = with_homes(town, home) }
+  expect with_new_school(town, :middle, 4).children[0].home == grid.columns + 4
+}
+
 test "a school that's moved keeps its bell, and can be put back where it was" {
   moved = with_school_moved(village(), 1, 8)
   expect moved.schools.map(school => Int(school.site)) == [0, 8]

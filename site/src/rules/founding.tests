@@ -8,9 +8,12 @@ test "in a new town, everyone but the hamlet's six children has a seat" {
   expect plan.runs.all(run => plan.atlas.drive(depot, run.first_stop()) is not none)
 }
 
+// Building is proved to keep all of this true, so a new town has to start that way.
 test "nothing in a new town is built on anything else, or in the river" {
-  seed = each(0..12)
+  seed = each(0..100)
   town = found(seed)
+  expect Set.of(town.children.map(child => (child.home, child.lot))).size == town.children.size
+  expect Set.of(town.schools.map(school => school.name)).size == town.schools.size
   sites = town.schools.map(school => school.site) + [town.depot]
   expect Set.of(sites).size == sites.size
   expect town.children.all(child => not sites.has(child.home))

@@ -26,6 +26,8 @@ pub fn nearest_junction(at: Vec2) -> Junction {
 }
 
 pub fn all_junctions() -> List<Junction> {
+  claim result.size == junction_count and every junction: Junction { result[junction] == junction }
+
   List.filled_by(junction_count, number => Junction(number))
 }
 

@@ -15,7 +15,11 @@ pub fn Roads.new() -> Roads {
 
 pub fn Roads.joins(self, a: Junction, b: Junction) -> Bool { @exits[a].has(b) }
 
-pub fn Roads.reaches(self, junction: Junction) -> Bool { not @exits[junction].is_empty() }
+pub fn Roads.reaches(self, junction: Junction) -> Bool {
+  claim result == any other: Junction { @joins(junction, other) }
+
+  not @exits[junction].is_empty()
+}
 
 // Whether `way` leads from one junction to the other, with a road for each of its steps.
 pub spec fn Roads.is_way(self, way: [Junction], from: Junction, to: Junction) -> Bool {

@@ -44,6 +44,10 @@ pub data Town {
 
 // A name that no school has yet, or none if the town has all the schools that it can.
 pub fn Town.spare_name(self) -> Text? {
+  claim if result is some(name) {
+    every school in @schools { school.name != name }
+  }
+
   school_names.first_where(name => not @schools.any(school => school.name == name))
 }
 
