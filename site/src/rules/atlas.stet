@@ -13,6 +13,7 @@ pub type Atlas { pub readonly roads: Roads, blocks: List<List<Size?>> }
   claim every goal in 0..junction_count { is_measured(@roads, goal, @blocks[goal]) }
 
 pub fn Atlas.new(take roads: Roads) -> Atlas {
+  claim never panics
   claim identical(result.roads, roads)
 
   var blocks = List<List<Size?>>()

@@ -3,7 +3,7 @@ import ./atlas { Atlas }
 import ./fleet { Duty, has_each_once }
 import ./routes { has_time }
 import ./runs { Run }
-import ./town { minute }
+import ./town { day, minute }
 
 // How long a bus stands at a school while its children get off.
 pub const unloading_seconds = 2 * minute
@@ -30,6 +30,7 @@ pub spec fn is_chain(duty: [Size], runs: [Run], atlas: Atlas) -> Bool {
 pub spec fn are_in_order(runs: [Run]) -> Bool {
   every later, run in runs {
     run.route.seconds >= 0
+      and run.start + run.route.seconds <= day
       and not run.route.pickups.is_empty()
       and every earlier in 0..later { runs[earlier].start <= run.start }
   }
@@ -37,6 +38,7 @@ pub spec fn are_in_order(runs: [Run]) -> Bool {
 
 pub fn chain(runs: [Run], atlas: Atlas) -> List<Duty> {
   proved require are_in_order(runs)
+  claim never panics except ["deep recursion"]
   claim is_fleet_for(result, runs, atlas)
   claim every duty in result { not duty.is_empty() }
   claim every rival: List<Duty> {
@@ -55,7 +57,7 @@ pub fn chain(runs: [Run], atlas: Atlas) -> List<Duty> {
 
 // The runs that a bus can go on to. The nearest come first, so that those get tried first.
 fn followers_of(first: Run, runs: [Run], atlas: Atlas) -> List<Size> {
-  proved require are_in_order(runs)
+  proved require are_in_order(runs) and runs.has(first)
   claim every number in result {
     number < runs.size and first.start + first.route.seconds < runs[number].start
   }

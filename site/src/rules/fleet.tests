@@ -1,3 +1,6 @@
+import ./grid
+import ./town
+
 test "a link that was made first is given up if that saves a bus" {
   // Run 0 would take run 2, which is the only one that run 1 can reach.
   expect smallest([[2, 3], [2], [], []]) == [[0, 3], [1, 2]]
@@ -7,6 +10,15 @@ test "one bus drives a whole chain, and runs that clash each need their own" {
   expect smallest([[1], [2], []]) == [[0, 1, 2]]
   expect smallest([[], [], []]) == [[0], [1], [2]]
   expect smallest([]).is_empty()
+}
+
+test "the search can move every link in turn, with a run for each lot in town" {
+  // Each run takes the one after next, until the last but one needs them all to take the next.
+  count = grid.junction_count * town.lots_per_junction
+  var followers = List<List<Size>>.filled(count, [])
+  for run in 0..count - 2 { followers[run] = [run + 2, run + 1] }
+  followers[count - 2] = [count - 1]
+  expect smallest(followers).size == 1
 }
 
 type SmallRun = Int where 0 <= it < 7

@@ -35,6 +35,9 @@ pub fn Plan.new(take town: Town) -> Plan {
   claim identical(result.town, town)
   claim terminates
 
+  // The search for links calls itself, at most once for each run. fleet.tests tries the deepest.
+  claim never panics except ["deep recursion"]
+
   atlas = Atlas(town.roads)
   runs = runs.lay_out(town, atlas).sorted_by(run => run.start)
   duties = chains.chain(runs, atlas)

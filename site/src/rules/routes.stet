@@ -1,7 +1,7 @@
 // Groups one school's children into routes. A route has no time of day, so it suits any bell.
-import ./atlas { Atlas }
+import ./atlas { Atlas, longest_drive }
 import ./grid { Junction }
-import ./town { minute }
+import ./town { day, hour, minute }
 
 pub const seats = 20
 pub const boarding_seconds = 12
@@ -63,7 +63,7 @@ pub spec fn are_bound_for(riders: [Rider], atlas: Atlas, site: Junction) -> Bool
 
 // Fills one bus after another until nobody is left waiting.
 pub fn group(riders: [Rider], atlas: Atlas, site: Junction, limit: Int) -> List<Route> {
-  proved require are_bound_for(riders, atlas, site)
+  proved require are_bound_for(riders, atlas, site) and 0 <= limit <= hour
   claim every route in result { is_sound(route, atlas, site, limit) }
   claim every route in result {
     every pickup in route.pickups { riders.has(pickup.rider) }
@@ -90,6 +90,7 @@ pub fn group(riders: [Rider], atlas: Atlas, site: Junction, limit: Int) -> List<
 // Starts with whoever lives farthest out, and goes on while there's a seat and time to spare.
 fn fill_bus(edit waiting: List<Rider>, atlas: Atlas, site: Junction, limit: Int) -> Route {
   proved require not waiting.is_empty() and are_bound_for(waiting, atlas, site)
+  proved require 0 <= limit <= hour
   claim is_sound(result, atlas, site, limit) and waiting.size < old waiting.size
   claim every pickup in result.pickups { (old waiting).has(pickup.rider) }
   claim every rider in waiting { (old waiting).has(rider) }
@@ -141,6 +142,8 @@ fn farthest(riders: [Rider]) -> Size {
 // Who to pick up after `last`, and when. Near stops are best, but those that are far from the
 // school go first, since otherwise another bus would have to come all the way out for them.
 fn best_next(waiting: [Rider], atlas: Atlas, last: Pickup, due: Int) -> (Size, Int)? {
+  proved require 0 <= last.at <= day
+  proved require every rider in waiting { 0 <= rider.direct <= longest_drive }
   claim if result is some((place, at)) {
     place < waiting.size
       and can_come_next(atlas, last, Pickup { rider: waiting[place], at })

@@ -73,6 +73,7 @@ pub spec fn attends(rider: Rider, school: Int, town: Town, atlas: Atlas) -> Bool
 
 // All of the morning's runs, a school at a time.
 pub fn lay_out(town: Town, atlas: Atlas) -> List<Run> {
+  claim never panics
   claim every run in result { serves(run, town, atlas) }
   claim every number, child in town.children {
     seats_for(result, number) == Int(school_for(child, town.schools, atlas) is not none)

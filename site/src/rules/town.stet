@@ -5,6 +5,7 @@ import ./roads { Roads }
 
 pub const minute = 60
 pub const hour = 60 * minute
+pub const day = 24 * hour
 
 // Times of day are in seconds since midnight.
 pub const earliest_bell = 7 * hour
