@@ -13,13 +13,19 @@ pub spec fn is_within(roads: Roads, from: Junction, to: Junction, seconds: Int) 
   }
 }
 
-// A run ends at its school five minutes before the bell at the latest, with 1 to 20 children.
+// A run ends at its school five to ten minutes before the bell, with 1 to 20 children.
 pub proof fn a_run_is_in_time_and_not_crowded(plan: Plan, run: Run) {
   require plan.runs.has(run)
   claim plan.town.schools.get(run.school) is some(school)
     and run.site == school.site
-    and run.start + run.route.seconds <= school.bell - 5 * 60
+    and school.bell - 10 * 60 < run.start + run.route.seconds <= school.bell - 5 * 60
   claim 1 <= run.route.pickups.size <= 20
+}
+
+// Even if the only road winds through the whole town, no run starts before two in the morning.
+pub proof fn no_run_starts_in_the_night_before(plan: Plan, run: Run) {
+  require plan.runs.has(run)
+  claim run.start >= 2 * 3600
 }
 
 // Nobody rides longer than the limit if there's a way to school that's within it. Otherwise they

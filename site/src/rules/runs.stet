@@ -54,12 +54,13 @@ pub spec fn seats_for(runs: [Run], child: Int) -> Int {
   runs.sum(run => seats_on(run.route, child))
 }
 
-// The run can be driven, beats its school's bell, and fetches that school's own children from
-// their own homes.
+// The run can be driven, comes shortly before its school's bell, and fetches that school's own
+// children from their own homes.
 pub spec fn serves(run: Run, town: Town, atlas: Atlas) -> Bool {
   town.schools.get(run.school) is some(school)
     and run.site == school.site
     and run.start + run.route.seconds <= school.bell - bell_margin
+    and run.start + run.route.seconds > school.bell - bell_margin - arrival_slots * arrival_gap
     and is_sound(run.route, atlas, school.site, town.ride_limit * minute)
     and every pickup in run.route.pickups { attends(pickup.rider, run.school, town, atlas) }
 }
