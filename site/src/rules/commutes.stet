@@ -1,5 +1,7 @@
 // What a plan means for each child.
 import ./plan { Plan }
+import ./routes { seats_on }
+import ./runs { Run, seats_for }
 import ./town { minute }
 
 // A child wakes this long before the bus pulls away.
@@ -8,15 +10,66 @@ pub const getting_ready = 45 * minute
 // `boards` and `arrives` are times of day.
 pub data Commute { school: Size, bus: Size, boards: Int, arrives: Int }
 
-pub fn Commute.wakes(self) -> Int { @boards - getting_ready }
+pub fn Commute.wakes(self) -> Int {
+  claim result == @boards - 45 * 60
+
+  @boards - getting_ready
+}
 
 pub fn Commute.ride(self) -> Int { @arrives - @boards }
 
+// The bus that's named drives a run which has this child's seat, and the school and the times are
+// that run's. A child has one seat and a run has one bus, so only one commute can be true.
+pub spec fn is_true_of(commute: Commute, child: Int, plan: Plan) -> Bool {
+  plan.duties.get(commute.bus) is some(duty) and any number in duty {
+    plan.runs.get(number) is some(run) and is_ridden_on(commute, child, run)
+  }
+}
+
+spec fn is_ridden_on(commute: Commute, child: Int, run: Run) -> Bool {
+  commute.school == run.school
+    and commute.arrives == run.start + run.route.seconds
+    and any pickup in run.route.pickups {
+      pickup.rider.child == child and commute.boards == run.start + pickup.at
+    }
+}
+
+spec fn are_all_told(run: Run, commutes: [Commute?]) -> Bool {
+  every pickup in run.route.pickups { commutes.get(pickup.rider.child) is some(some(_)) }
+}
+
 // An item for each of the town's children, which is none if that child has no road to school.
 pub fn of(plan: Plan) -> List<Commute?> {
+  claim never panics
+  claim terminates
+  claim result.size == plan.town.children.size
+  claim every child, told in result {
+    if told is some(commute) { is_true_of(commute, child, plan) }
+  }
+
+  claim every child, told in result { (told is none) == (seats_for(plan.runs, child) == 0) }
+
   var commutes = List<Commute?>.filled(plan.town.children.size, none)
   for bus, duty in plan.duties {
-    for number in duty {
+    invariant every child, told in commutes {
+      if told is some(commute) { is_true_of(commute, child, plan) }
+    }
+
+    invariant every done in plan.duties[..bus] {
+      every number in done { are_all_told(plan.runs[number], commutes) }
+    }
+
+    for place, number in duty {
+      invariant every child, told in commutes {
+        if told is some(commute) { is_true_of(commute, child, plan) }
+      }
+
+      invariant every done in plan.duties[..bus] {
+        every other in done { are_all_told(plan.runs[other], commutes) }
+      }
+
+      invariant every other in duty[..place] { are_all_told(plan.runs[other], commutes) }
+
       run = plan.runs[number]
       for pickup in run.route.pickups {
         (boards, arrives) = (run.start + pickup.at, run.arrival())
@@ -25,5 +78,27 @@ pub fn of(plan: Plan) -> List<Commute?> {
     }
   }
 
+  // Every run is some bus's, so no seat has been missed.
+  prove every number, run in plan.runs { are_all_told(run, commutes) } by {
+    prove any duty in plan.duties { duty.has(number) }
+  }
+
+  prove every child, told in commutes {
+    if told is none {
+      every run in plan.runs { seats_on(run.route, child) == 0 }
+    }
+  }
+
   commutes
+}
+
+// What a parent is told never has the child up the night before, or at school too late.
+pub proof fn a_morning_is_in_order(plan: Plan, child: Size, commute: Commute) {
+  require is_true_of(commute, child, plan)
+  claim 0 < commute.wakes() < commute.boards <= commute.arrives
+  claim commute.boards + commute.ride() == commute.arrives
+  claim plan.town.schools.get(commute.school) is some(school)
+    and commute.arrives <= school.bell - 5 * 60
+    and plan.town.children.get(child) is some(rider)
+    and rider.level == school.level
 }
