@@ -14,6 +14,7 @@ pub type Atlas { pub readonly roads: Roads, blocks: List<List<Size?>> }
 
 pub fn Atlas.new(take roads: Roads) -> Atlas {
   claim never panics
+  claim terminates
   claim identical(result.roads, roads)
 
   var blocks = List<List<Size?>>()

@@ -4,7 +4,7 @@ import ./atlas { Atlas, no_way_is_quicker }
 import ./chains { is_fleet_for }
 import ./fleet { Duty }
 import ./grid { Junction }
-import ./runs { Run, school_for, seats_for, serves }
+import ./runs { Run, is_laid_out, school_for, seats_for, serves }
 import ./town { Town }
 
 part promises
@@ -17,6 +17,9 @@ pub type Plan {
   pub readonly duties: List<Duty>,
 }
   claim identical(@atlas.roads, @town.roads)
+  // The atlas and the runs depend on nothing but the town.
+  claim identical(@atlas, Atlas(@town.roads))
+  claim every run: Run { @runs.has(run) == is_laid_out(run, @town, @atlas) }
   // Each child who has a road to school has exactly one seat, and the others have none.
   claim every number, child in @town.children {
     seats_for(@runs, number) == Int(school_for(child, @town.schools, @atlas) is not none)

@@ -18,14 +18,19 @@ pub fn Run.first_stop(self) -> Junction { @route.pickups[0].rider.home }
 
 pub fn Run.arrival(self) -> Int { @start + @route.seconds }
 
-// The nearest school by road that teaches children of this age, if a road leads to any.
+// The nearest school by road that teaches children of this age, if a road leads to any. In a tie
+// it's the older one.
 pub fn school_for(child: Child, schools: [School], atlas: Atlas) -> Size? {
+  claim never panics
+  claim terminates
   claim (result is none) == every school in schools { drive_to(school, child, atlas) is none }
   claim if result is some(chosen) {
     chosen < schools.size
       and drive_to(schools[chosen], child, atlas) is some(shortest)
-      and every school in schools {
-        if drive_to(school, child, atlas) is some(drive) { shortest <= drive }
+      and every number, school in schools {
+        if drive_to(school, child, atlas) is some(drive) {
+          shortest < drive or (shortest == drive and chosen <= number)
+        }
       }
   }
 
@@ -35,8 +40,10 @@ pub fn school_for(child: Child, schools: [School], atlas: Atlas) -> Size? {
       chosen < number and drive_to(schools[chosen], child, atlas) == shortest
     }
 
-    invariant every other in schools[..number] {
-      if drive_to(other, child, atlas) is some(drive) { nearest is not none and shortest <= drive }
+    invariant every other in 0..number {
+      if drive_to(schools[other], child, atlas) is some(drive) {
+        nearest is some(chosen) and (shortest < drive or (shortest == drive and chosen <= other))
+      }
     }
 
     drive = drive_to(school, child, atlas) else continue
@@ -72,9 +79,23 @@ pub spec fn attends(rider: Rider, school: Int, town: Town, atlas: Atlas) -> Bool
     and chosen == school
 }
 
+// Whether this is one of the runs that `lay_out` makes: a route to its school, timed by its place
+// among them.
+pub spec fn is_laid_out(run: Run, town: Town, atlas: Atlas) -> Bool {
+  town.schools.get(run.school) is some(school)
+    and run.site == school.site
+    and any place, route in routes_to(run.school, town, atlas) {
+      identical(run.route, route) and run.start + route.seconds == school.bell - lead(place)
+    }
+}
+
+// How long before the bell a school's bus pulls up.
+fn lead(place: Size) -> Int { bell_margin + place % arrival_slots * arrival_gap }
+
 // All of the morning's runs, a school at a time.
 pub fn lay_out(town: Town, atlas: Atlas) -> List<Run> {
   claim never panics
+  claim every run: Run { result.has(run) == is_laid_out(run, town, atlas) }
   claim every run in result { serves(run, town, atlas) }
   claim every number, child in town.children {
     seats_for(result, number) == Int(school_for(child, town.schools, atlas) is not none)
@@ -82,6 +103,10 @@ pub fn lay_out(town: Town, atlas: Atlas) -> List<Run> {
 
   var runs = List<Run>()
   for school in 0..town.schools.size {
+    invariant every run: Run {
+      runs.has(run) == (run.school < school and is_laid_out(run, town, atlas))
+    }
+
     invariant every number, child in town.children {
       seats_for(runs, number)
         == Int(school_for(child, town.schools, atlas) is some(chosen) and chosen < school)
@@ -95,28 +120,57 @@ pub fn lay_out(town: Town, atlas: Atlas) -> List<Run> {
 
 fn runs_to(school: Size, town: Town, atlas: Atlas) -> List<Run> {
   proved require school < town.schools.size
+  claim every run: Run {
+    result.has(run) == (run.school == school and is_laid_out(run, town, atlas))
+  }
+
   claim every run in result { serves(run, town, atlas) }
   claim every number, child in town.children {
     seats_for(result, number) == Int(school_for(child, town.schools, atlas) == school)
   }
 
   (site, bell) = (town.schools[school].site, town.schools[school].bell)
-  grouped = routes.group(riders_to(school, town, atlas), atlas, site, town.ride_limit * minute)
+  grouped = routes_to(school, town, atlas)
   var runs = List<Run>()
   for place, route in grouped {
+    invariant runs.size == place and every done, run in runs {
+      identical(run, Run { school, site, route: grouped[done], start: run.start })
+        and run.start + run.route.seconds == bell - lead(done)
+    }
+
     invariant every number in 0..town.children.size {
       seats_for(runs, number) == grouped[..place].sum(done => seats_on(done, number))
     }
 
-    arrival = bell - bell_margin - place % arrival_slots * arrival_gap
-    runs.push(Run { school, site, route, start: arrival - route.seconds })
+    runs.push(Run { school, site, route, start: bell - lead(place) - route.seconds })
   }
 
   runs
 }
 
+fn routes_to(school: Size, town: Town, atlas: Atlas) -> List<Route> {
+  proved require school < town.schools.size
+  claim never panics
+  claim terminates
+
+  routes.group(
+    riders_to(school, town, atlas),
+    atlas,
+    town.schools[school].site,
+    town.ride_limit * minute,
+  )
+}
+
+spec fn is_rider_to(rider: Rider, school: Size, town: Town, atlas: Atlas) -> Bool {
+  attends(rider, school, town, atlas)
+    and town.schools.get(school) is some(it)
+    and atlas.drive(rider.home, it.site) == rider.direct
+}
+
 fn riders_to(school: Size, town: Town, atlas: Atlas) -> List<Rider> {
   proved require school < town.schools.size
+  claim every rider: Rider { result.has(rider) == is_rider_to(rider, school, town, atlas) }
+  claim result.strictly_sorted((a, b) => a.child < b.child)
   claim are_bound_for(result, atlas, town.schools[school].site)
   claim every rider in result { attends(rider, school, town, atlas) }
   claim every number, child in town.children {
@@ -125,6 +179,11 @@ fn riders_to(school: Size, town: Town, atlas: Atlas) -> List<Rider> {
 
   var riders = List<Rider>()
   for place, child in town.children {
+    invariant every rider: Rider {
+      riders.has(rider) == (rider.child < place and is_rider_to(rider, school, town, atlas))
+    }
+
+    invariant riders.strictly_sorted((a, b) => a.child < b.child)
     invariant every number, other in town.children {
       entries(riders, number)
         == Int(number < place and school_for(other, town.schools, atlas) == school)
@@ -137,4 +196,40 @@ fn riders_to(school: Size, town: Town, atlas: Atlas) -> List<Rider> {
   }
 
   riders
+}
+
+// Other bells give the same routes, each moved in time by just as much as its own school's bell.
+pub proof fn runs_slide_with_bells(run: Run, slid: Run, town: Town, retimed: Town, atlas: Atlas) {
+  require retimed.is_retimed(town) and run.school < town.schools.size
+  require identical(slid, Run { ..run, start: slid.start })
+  require slid.start - retimed.schools[run.school].bell == run.start - town.schools[run.school].bell
+  claim is_laid_out(slid, retimed, atlas) == is_laid_out(run, town, atlas)
+
+  routes_ignore_bells(run.school, town, retimed, atlas)
+}
+
+proof fn routes_ignore_bells(school: Size, town: Town, retimed: Town, atlas: Atlas) {
+  require retimed.is_retimed(town) and school < town.schools.size
+  claim identical(routes_to(school, retimed, atlas), routes_to(school, town, atlas))
+
+  prove every child: Child {
+    school_for(child, retimed.schools, atlas) == school_for(child, town.schools, atlas)
+  } by {
+    schools_ignore_bells(child, town, retimed, atlas)
+  }
+
+  same_members_sorted(
+    riders_to(school, retimed, atlas),
+    riders_to(school, town, atlas),
+    (a, b) => a.child < b.child,
+  )
+}
+
+proof fn schools_ignore_bells(child: Child, town: Town, retimed: Town, atlas: Atlas) {
+  require retimed.is_retimed(town)
+  claim school_for(child, retimed.schools, atlas) == school_for(child, town.schools, atlas)
+
+  prove every number, school in town.schools {
+    drive_to(retimed.schools[number], child, atlas) == drive_to(school, child, atlas)
+  }
 }

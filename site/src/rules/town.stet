@@ -52,6 +52,15 @@ pub fn Town.spare_name(self) -> Text? {
   school_names.first_where(name => not @schools.any(school => school.name == name))
 }
 
+// Whether this is the other town with nothing changed but its bells.
+pub spec fn Town.is_retimed(self, other: Town) -> Bool {
+  identical(self, Town { ..other, schools: @schools })
+    and @schools.size == other.schools.size
+    and every number, school in @schools {
+      school == School { ..other.schools[number], bell: school.bell }
+    }
+}
+
 // The time that a school's clock can be set to which is nearest to this one.
 pub fn nearest_bell(time: Int) -> Bell {
   claim never panics
