@@ -1,23 +1,57 @@
 // Asks what other bells would do to a plan.
-import ./chains
+import ./chains { are_distinct }
 import ./plan { Plan }
 import ./runs { Run }
-import ./town { Bell, eight_o_clock }
+import ./town { Bell, Town, eight_o_clock }
+
+part bells_proof
+
+// Whether this is the plan's town with those bells, and no other change.
+pub spec fn has_bells(town: Town, plan: Plan, bells: [Bell]) -> Bool {
+  town.is_retimed(plan.town)
+    and bells.size == town.schools.size
+    and every number, school in town.schools { school.bell == bells[number] }
+}
 
 // The size of the fleet if the schools had these bells. Routes don't depend on bells, so it's
 // enough to slide each run along with its school's.
 pub fn buses_needed(plan: Plan, bells: [Bell]) -> Size {
   require bells.size == plan.town.schools.size
+  claim never panics except ["deep recursion"]
+  claim terminates
 
-  slid = plan.runs.map(run => Run {
-    ..run,
-    start: run.start + bells[run.school] - plan.town.schools[run.school].bell,
-  })
+  // It's just the fleet that planning afresh would give.
+  claim every afresh: Plan {
+    if has_bells(afresh.town, plan, bells) { result == afresh.duties.size }
+  }
 
-  chains.chain(slid.sorted_by(run => run.start), plan.atlas).size
+  slid = plan.runs.map(run => slide(run, plan, bells)).sorted_by(run => run.start)
+  duties = chains.chain(slid, plan.atlas)
+  prove every afresh: Plan {
+    if has_bells(afresh.town, plan, bells) { duties.size == afresh.duties.size }
+  } by {
+    sliding_gives_the_same_runs(plan, bells, slid, afresh)
+    runs_are_distinct(afresh)
+    chains.any_order_will_do(duties, slid, afresh.runs, plan.atlas)
+    chains.any_order_will_do(afresh.duties, afresh.runs, slid, plan.atlas)
+  }
+
+  duties.size
+}
+
+fn slide(run: Run, plan: Plan, bells: [Bell]) -> Run {
+  Run { ..run, start: run.start + bells[run.school] - plan.town.schools[run.school].bell }
 }
 
 // The district owns enough buses for every school to start at eight.
 pub fn buses_at_eight(plan: Plan) -> Size {
+  claim every afresh: Plan {
+    if is_at_eight(afresh.town, plan) { result == afresh.duties.size }
+  }
+
   buses_needed(plan, plan.town.schools.map(_ => Bell(eight_o_clock)))
+}
+
+pub spec fn is_at_eight(town: Town, plan: Plan) -> Bool {
+  town.is_retimed(plan.town) and every school in town.schools { school.bell == 8 * 3600 }
 }

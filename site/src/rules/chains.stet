@@ -5,6 +5,8 @@ import ./routes { has_time }
 import ./runs { Run }
 import ./town { day, minute }
 
+part chains_proof
+
 // How long a bus stands at a school while its children get off.
 pub const unloading_seconds = 2 * minute
 
@@ -33,6 +35,12 @@ pub spec fn are_in_order(runs: [Run]) -> Bool {
       and run.start + run.route.seconds <= day
       and not run.route.pickups.is_empty()
       and every earlier in 0..later { runs[earlier].start <= run.start }
+  }
+}
+
+pub spec fn are_distinct(runs: [Run]) -> Bool {
+  every later, run in runs {
+    every earlier in 0..later { not identical(runs[earlier], run) }
   }
 }
 
