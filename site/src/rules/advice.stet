@@ -1,6 +1,6 @@
 // Looks for better bells by trial and error. It may miss the best ones, but never makes them worse.
 import random { Rng }
-import ./bells { buses_needed }
+import ./bells { buses_needed, has_bells }
 import ./plan { Plan }
 import ./town { Bell, bell_step, earliest_bell, hour, latest_bell, minute, nearest_bell }
 
@@ -9,6 +9,11 @@ const kindest_bell = 8 * hour + 30 * minute
 
 // Lower is better. The buses count first, and then how far the bells are from the kindest one.
 pub fn cost(plan: Plan, bells: [Bell]) -> (Size, Int) {
+  require bells.size == plan.town.schools.size
+  claim every afresh: Plan {
+    if has_bells(afresh.town, plan, bells) { result.0 == afresh.duties.size }
+  }
+
   hardship = plan.runs.sum(
     run => run.route.pickups.size * ((bells[run.school] - kindest_bell) / minute).pow(2)
   )
@@ -17,10 +22,23 @@ pub fn cost(plan: Plan, bells: [Bell]) -> (Size, Int) {
 
 // Tries this many changes to the plan's bells, and keeps each one that helps.
 pub fn improve(plan: Plan, tries: Size, edit rng: Rng) -> List<Bell> {
+  claim result.size == plan.town.schools.size
+
+  // Taking the advice never costs a bus.
+  claim every afresh: Plan {
+    if has_bells(afresh.town, plan, result) { afresh.duties.size <= plan.duties.size }
+  }
+
   var best = plan.town.schools.map(school => school.bell)
   if best.is_empty() { return best }
   var best_cost = cost(plan, best)
+  prove has_bells(plan.town, plan, best)
   for _ in 0..tries {
+    invariant best.size == plan.town.schools.size and best_cost.0 <= plan.duties.size
+    invariant every afresh: Plan {
+      if has_bells(afresh.town, plan, best) { best_cost.0 == afresh.duties.size }
+    }
+
     trial = vary(best, edit rng)
     trial_cost = cost(plan, trial)
     if trial_cost < best_cost { (best, best_cost) = (trial, trial_cost) }
@@ -31,6 +49,8 @@ pub fn improve(plan: Plan, tries: Size, edit rng: Rng) -> List<Bell> {
 
 // Saving a bus often takes several clocks at once, since a run needs room both before and after it.
 fn vary(bells: [Bell], edit rng: Rng) -> List<Bell> {
+  claim result.size == bells.size
+
   var varied: List<Bell> = bells
   for _ in 0..=rng.below(3) {
     school = rng.below(bells.size)

@@ -1,5 +1,5 @@
 // The figures that a plan is judged by.
-import ./bells
+import ./bells { is_at_eight }
 import ./commutes
 import ./plan { Plan }
 
@@ -14,9 +14,26 @@ pub data Summary {
   longest_ride: Int?,
 }
 
+// `commutes.of` has its own claims, which say that what's `told` of each child is true.
 pub fn Summary.of(plan: Plan) -> Summary {
+  spec told = commutes.of(plan)
+  spec alarms = told.filter_map(item => item).map(commute => commute.boards - 45 * 60)
+  spec rides = told.filter_map(item => item).map(commute => commute.arrives - commute.boards)
+  claim never panics except ["deep recursion"]
+  claim result.buses == plan.duties.size
+  claim every afresh: Plan {
+    if is_at_eight(afresh.town, plan) { result.buses_at_eight == afresh.duties.size }
+  }
+
+  claim result.seated == told.count(item => item is not none)
+  claim result.stranded == told.count(item => item is none)
+  claim result.earliest_waking == alarms.min() and result.longest_ride == rides.max()
+  claim if result.middle_waking is some(time) { is_middle(time, alarms) } else { alarms.is_empty() }
+
   seated = commutes.of(plan).filter_map(commute => commute)
   wakings = seated.map(commute => commute.wakes()).sorted()
+  prove seated.map(commute => commute.wakes()) == alarms
+  proof half_are_up(wakings, alarms)
   Summary {
     buses: plan.duties.size,
     buses_at_eight: bells.buses_at_eight(plan),
@@ -28,4 +45,31 @@ pub fn Summary.of(plan: Plan) -> Summary {
   }
 }
 
-pub fn Summary.spare_buses(self) -> Size { max(@buses_at_eight - @buses, 0) }
+pub fn Summary.spare_buses(self) -> Size {
+  // Each bus that the district owns is either working or spare.
+  claim if @buses <= @buses_at_eight { @buses + result == @buses_at_eight } else { result == 0 }
+
+  max(@buses_at_eight - @buses, 0)
+}
+
+// Whether this is the first time by which over half of the alarms have rung.
+spec fn is_middle(time: Int, alarms: [Int]) -> Bool {
+  2 * alarms.count(alarm => alarm <= time) > alarms.size
+    and 2 * alarms.count(alarm => alarm < time) <= alarms.size
+}
+
+proof fn half_are_up(in_order: [Int], alarms: [Int]) {
+  require is_permutation(in_order, alarms)
+  require every later in 0..in_order.size {
+    every earlier in 0..later { in_order[earlier] <= in_order[later] }
+  }
+
+  spec middle = in_order.size / 2
+  claim if in_order.get(middle) is some(time) { is_middle(time, alarms) }
+
+  if in_order.get(middle) is some(time) {
+    prove in_order[..middle + 1].count(alarm => alarm <= time) == middle + 1
+    prove in_order[middle..].count(alarm => alarm < time) == 0
+    prove is_middle(time, in_order)
+  }
+}
