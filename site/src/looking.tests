@@ -81,3 +81,7 @@ pub fn drag_on_grid(tab: BrowserTab, places: [Vec2]) {
 pub fn bells(tab: BrowserTab) -> List<Text> { tab.texts(css(".bells .slider b")) }
 
 pub fn seats(tab: BrowserTab) -> Text { tab.texts(css(".seats"))[0] }
+
+pub fn fleet(tab: BrowserTab) -> List<Text> {
+  tab.texts(css(".fleet strong, .fleet b, .fleet small"))
+}

@@ -24,6 +24,19 @@ test "bars and bells stand at their times of day" {
   expect (tab.bounding_boxes(css(".bell"))[0].x - chart.x - 7200.0 * per_second).abs() < 1.0
 }
 
+test "each row has its own bus's runs, in order" {
+  tab = open_tab("/")
+  plan = Plan(founding.found(district.first_seed))
+  for bus, duty in plan.duties {
+    for place, number in duty {
+      // A row's first bar is the line that joins its runs.
+      bar = css(".duty[aria-label='Follow bus {bus + 1}'] > :nth-child({place + 2})")
+      level = plan.town.schools[plan.runs[number].school].level
+      expect tab.attribute(bar, "class") == "run level-{level.name}"
+    }
+  }
+}
+
 test "a bus that's followed is let go when the plan no longer has it" {
   tab = open_tab("/")
   tab.click("All at eight")

@@ -1,8 +1,8 @@
 import shading { vec2 }
 import test_tabs { css }
 import ../looking {
-  bells, color_on_grid, color_on_map, drag_on_grid, drag_on_map, first_land, first_town, is_yellow,
-  look_at_time, open_town, pixel_of, point_at, redraw, seats,
+  bells, color_on_grid, color_on_map, drag_on_grid, drag_on_map, first_land, first_town, fleet,
+  is_yellow, look_at_time, open_town, pixel_of, point_at, redraw, seats,
 }
 import ../rules/plan { Plan }
 import ../rules/town { hour, minute }
@@ -155,4 +155,31 @@ test "a tap on a bus rings it and lights up its whole morning, until a tap on a 
   redraw(tab)
   expect tab.has_text(css(".caption"), "Turn a school's clock")
   expect not is_yellow(color_on_map(tab, last_run[17].to))
+}
+
+test "pointing at a house names that child's own school and bus, and a tap follows that bus" {
+  set_time_limit(6m)
+  tab = open_town()
+  tab.type("Time of day", "{5 * hour + 30 * minute}")
+  house = houses.place_of_home(first_town.children[100], first_land)
+  drag_on_map(tab, [house])
+  redraw(tab)
+
+  // The bus leaves at 8:21:24 and takes 8 minutes 36 seconds. Each is rounded to be on the safe
+  // side.
+  expect tab.texts(css(".caption"))
+    == ["This child wakes at 7:36, boards bus 8 at 8:21 and rides 9 min to Dogwood."]
+  expect tab.attribute("Follow bus 8", "aria-pressed") == "true"
+}
+
+test "where a bus can make two runs even at eight, the district owns fewer buses than runs" {
+  set_time_limit(6m)
+  tab = open_town()
+  tab.type("Ride limit", "10")
+  tab.click("High")
+  drag_on_grid(tab, [vec2(16, 3)])
+  expect fleet(tab) == ["27", "buses for 69 runs", "68 if every school starts at eight"]
+  expect tab.is_visible("41 spare") and tab.count(css(".pips svg")) == 68
+  tab.click("All at eight")
+  expect fleet(tab)[0] == "68" and tab.is_visible("0 spare")
 }

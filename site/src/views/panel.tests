@@ -1,9 +1,8 @@
-import test_tabs { BrowserTab, becomes_true, css, open_tab, wait }
-import ../rules/town { hour }
+import test_tabs { becomes_true, css, open_tab, wait }
+import ../looking { bells, fleet }
+import ../rules/town { hour, minute }
 
 with test_tabs
-
-fn fleet(tab: BrowserTab) -> List<Text> { tab.texts(css(".fleet strong, .fleet b, .fleet small")) }
 
 test "the panel says what the first plan costs" {
   tab = open_tab("/")
@@ -33,6 +32,29 @@ test "a tighter ride limit takes more runs" {
   tab = open_tab("/")
   tab.type("Ride limit", "20")
   expect fleet(tab)[1] == "buses for 32 runs" and tab.texts(css(".figures dd"))[2] == "20 min"
+}
+
+test "a ride that's over the limit because of a long drive is shown, and is rounded up" {
+  tab = open_tab("/")
+  tab.type("Ride limit", "10")
+
+  // It takes 17 minutes 30 seconds.
+  expect tab.texts(css(".figures dd"))[2] == "18 min"
+}
+
+test "a slider moves only its own bell, and each slide is a step to undo" {
+  tab = open_tab("/")
+  tab.type("Elm's bell", "{9 * hour + 30 * minute}")
+  tab.type("Ride limit", "20")
+  tab.type("Birch's bell", "{7 * hour + 5 * minute}")
+  expect bells(tab) == ["7:30", "7:05", "8:00", "8:35", "9:30", "8:35"]
+
+  tab.click("Undo")
+  expect bells(tab)[1] == "8:00" and tab.value("Ride limit") == "20"
+  tab.click("Undo")
+  expect bells(tab)[4] == "9:30" and tab.value("Ride limit") == "30"
+  tab.click("Undo")
+  expect bells(tab)[4] == "8:35" and tab.is_disabled("Undo")
 }
 
 test "the search for better bells saves buses, and is one step to undo" {
