@@ -52,6 +52,11 @@ test "new homes fill only the empty lots" {
     == [0, 1, 2, 3]
 }
 
+test "the children in new homes take turns at each age" {
+  expect with_homes(Town {}, 4).children.map(child => child.level)
+    == [:elementary, :middle, :high, :elementary]
+}
+
 test "a town that's built on all over can still be planned, but has no room for another school" {
   var town = Town { ..founding.found(1), ride_limit: 10 }
   for junction in grid.all_junctions() {
