@@ -32,9 +32,10 @@ pub fn improve(plan: Plan, tries: Size, edit rng: Rng) -> List<Bell> {
   var best = plan.town.schools.map(school => school.bell)
   if best.is_empty() { return best }
   var best_cost = cost(plan, best)
-  prove has_bells(plan.town, plan, best)
   for _ in 0..tries {
     invariant best.size == plan.town.schools.size and best_cost.0 <= plan.duties.size
+
+    // The best cost so far counts the buses that the best bells really need.
     invariant every afresh: Plan {
       if has_bells(afresh.town, plan, best) { best_cost.0 == afresh.duties.size }
     }

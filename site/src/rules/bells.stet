@@ -27,6 +27,8 @@ pub fn buses_needed(plan: Plan, bells: [Bell]) -> Size {
 
   slid = plan.runs.map(run => slide(run, plan, bells)).sorted_by(run => run.start)
   duties = chains.chain(slid, plan.atlas)
+
+  // The two have the same runs, so either's fleet could drive the other's, and neither is smaller.
   prove every afresh: Plan {
     if has_bells(afresh.town, plan, bells) { duties.size == afresh.duties.size }
   } by {

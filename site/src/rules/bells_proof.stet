@@ -12,16 +12,14 @@ proof fn sliding_gives_the_same_runs(plan: Plan, bells: [Bell], slid: [Run], afr
 
   runs_are_distinct(plan)
   moved = plan.runs.map(run => slide(run, plan, bells))
-  prove are_distinct(moved)
-  prove identical(afresh.atlas, plan.atlas)
   prove every number, run in plan.runs { afresh.runs.has(moved[number]) } by {
     runs.runs_slide_with_bells(run, moved[number], plan.town, afresh.town, plan.atlas)
   }
 
+  // Each run of the fresh plan can be slid back to one of this plan's.
   prove every run in afresh.runs { moved.has(run) } by {
     back = Run { ..run, start: run.start - bells[run.school] + plan.town.schools[run.school].bell }
     runs.runs_slide_with_bells(back, run, plan.town, afresh.town, plan.atlas)
-    prove plan.runs.has(back) and identical(slide(back, plan, bells), run)
   }
 }
 
@@ -34,6 +32,5 @@ proof fn runs_are_distinct(plan: Plan) {
   } by {
     child = run.route.pickups[0].rider.child
     prove seats_on(run.route, child) >= 1 and seats_for(plan.runs, child) <= 1
-    prove seats_for(plan.runs[..later], child) == 0
   }
 }

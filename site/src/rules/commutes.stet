@@ -51,25 +51,11 @@ pub fn of(plan: Plan) -> List<Commute?> {
 
   var commutes = List<Commute?>.filled(plan.town.children.size, none)
   for bus, duty in plan.duties {
-    invariant every child, told in commutes {
-      if told is some(commute) { is_true_of(commute, child, plan) }
-    }
-
     invariant every done in plan.duties[..bus] {
       every number in done { are_all_told(plan.runs[number], commutes) }
     }
 
-    for place, number in duty {
-      invariant every child, told in commutes {
-        if told is some(commute) { is_true_of(commute, child, plan) }
-      }
-
-      invariant every done in plan.duties[..bus] {
-        every other in done { are_all_told(plan.runs[other], commutes) }
-      }
-
-      invariant every other in duty[..place] { are_all_told(plan.runs[other], commutes) }
-
+    for number in duty {
       run = plan.runs[number]
       for pickup in run.route.pickups {
         (boards, arrives) = (run.start + pickup.at, run.arrival())

@@ -33,6 +33,8 @@ pub fn all_junctions() -> List<Junction> {
 
 // How many blocks lie between two junctions, if there were roads everywhere.
 pub fn blocks_apart(a: Junction, b: Junction) -> Int {
+  claim (result == 0) == (a == b) and (result == 1) == are_next_door(a, b)
+
   (column_of(a) - column_of(b)).abs() + (row_of(a) - row_of(b)).abs()
 }
 

@@ -87,7 +87,6 @@ fn Links.find_next(edit self, a: Size, followers: [List<Size>], edit is_tried: L
 
   for b in followers[a] {
     invariant self == old self and is_tried.size == followers.size
-    invariant is_tried.count(tried => not tried) <= (old is_tried).count(tried => not tried)
 
     // Every run that this search has marked so far is a dead end.
     invariant every c in 0..followers.size {

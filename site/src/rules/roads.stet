@@ -3,6 +3,7 @@ import ./grid { Junction, are_next_door, junction_count }
 
 // `exits` lists, for each junction, the junctions that its roads lead to.
 pub type Roads { pub readonly exits: List<List<Junction>> } where exits.size == junction_count
+  // A road joins two junctions that are next door to each other, and runs both ways.
   claim every from in 0..junction_count {
     every to in @exits[from] { are_next_door(from, to) and @exits[to].has(from) }
   }

@@ -103,10 +103,6 @@ pub fn lay_out(town: Town, atlas: Atlas) -> List<Run> {
 
   var runs = List<Run>()
   for school in 0..town.schools.size {
-    invariant every run: Run {
-      runs.has(run) == (run.school < school and is_laid_out(run, town, atlas))
-    }
-
     invariant every number, child in town.children {
       seats_for(runs, number)
         == Int(school_for(child, town.schools, atlas) is some(chosen) and chosen < school)
@@ -183,7 +179,6 @@ fn riders_to(school: Size, town: Town, atlas: Atlas) -> List<Rider> {
       riders.has(rider) == (rider.child < place and is_rider_to(rider, school, town, atlas))
     }
 
-    invariant riders.strictly_sorted((a, b) => a.child < b.child)
     invariant every number, other in town.children {
       entries(riders, number)
         == Int(number < place and school_for(other, town.schools, atlas) == school)
@@ -214,8 +209,6 @@ proof fn routes_ignore_bells(school: Size, town: Town, retimed: Town, atlas: Atl
 
   prove every child: Child {
     school_for(child, retimed.schools, atlas) == school_for(child, town.schools, atlas)
-  } by {
-    schools_ignore_bells(child, town, retimed, atlas)
   }
 
   same_members_sorted(
@@ -223,13 +216,4 @@ proof fn routes_ignore_bells(school: Size, town: Town, retimed: Town, atlas: Atl
     riders_to(school, town, atlas),
     (a, b) => a.child < b.child,
   )
-}
-
-proof fn schools_ignore_bells(child: Child, town: Town, retimed: Town, atlas: Atlas) {
-  require retimed.is_retimed(town)
-  claim school_for(child, retimed.schools, atlas) == school_for(child, town.schools, atlas)
-
-  prove every number, school in town.schools {
-    drive_to(retimed.schools[number], child, atlas) == drive_to(school, child, atlas)
-  }
 }

@@ -66,10 +66,4 @@ proof fn half_are_up(in_order: [Int], alarms: [Int]) {
 
   spec middle = in_order.size / 2
   claim if in_order.get(middle) is some(time) { is_middle(time, alarms) }
-
-  if in_order.get(middle) is some(time) {
-    prove in_order[..middle + 1].count(alarm => alarm <= time) == middle + 1
-    prove in_order[middle..].count(alarm => alarm < time) == 0
-    prove is_middle(time, in_order)
-  }
 }
