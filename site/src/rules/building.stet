@@ -147,6 +147,10 @@ fn rehoused(town: Town, site: Junction) -> List<Child> {
   vacant = grid.all_junctions().filter(it => not homes.has(it) and obstacle(town, it) is none)
   home = vacant.min_by(it => (not town.roads.reaches(it), blocks_apart(it, site)))
     else fail Refusal.nowhere_to_move
+
+  // No vacant junction has been overlooked, so the best on the list is the best that there is.
+  prove every other: Junction { vacant.has(other) == is_vacant(town, other) }
+  prove is_best_home(town, site, home)
   town.children.map(child => if child.home == site { Child { ..child, home } } else { child })
 }
 

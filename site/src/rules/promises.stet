@@ -23,24 +23,28 @@ pub proof fn a_run_is_in_time_and_not_crowded(plan: Plan, run: Run) {
 }
 
 // Even if the only road winds through the whole town, no run starts before two in the morning.
-pub proof fn no_run_starts_in_the_night_before(plan: Plan, run: Run) {
+pub proof fn no_run_starts_before_two(plan: Plan, run: Run) {
   require plan.runs.has(run)
   claim run.start >= 2 * 3600
 }
 
 // Nobody rides longer than the limit if there's a way to school that's within it. Otherwise they
 // ride at most five minutes longer than the shortest way takes.
-pub proof fn no_ride_is_too_long(plan: Plan, run: Run, pickup: Pickup) {
+pub proof fn no_ride_is_too_long(plan: Plan, run: Run, pickup: Pickup, direct: Int) {
   require plan.runs.has(run) and run.route.pickups.has(pickup)
+  require is_within(plan.town.roads, pickup.rider.home, run.site, direct)
 
   spec limit = plan.town.ride_limit * 60
-  spec ride = run.route.seconds - pickup.at
+  claim run.route.seconds - pickup.at <= if direct <= limit { limit } else { direct + 5 * 60 }
+
+  atlas_is_exact(plan.atlas, pickup.rider.home, run.site, direct)
+}
+
+// A child is fetched from their own corner.
+pub proof fn a_stop_is_at_home(plan: Plan, run: Run, pickup: Pickup) {
+  require plan.runs.has(run) and run.route.pickups.has(pickup)
   claim plan.town.children.get(pickup.rider.child) is some(child)
     and child.home == pickup.rider.home
-  claim ride <= limit
-    or not is_within(plan.town.roads, pickup.rider.home, run.site, max(limit, ride - 5 * 60 - 1))
-
-  atlas_is_exact(plan.atlas, pickup.rider.home, run.site, max(limit, ride - 5 * 60 - 1))
 }
 
 // Each child has 12 seconds to board, and then there's time to drive to the next stop or the
