@@ -19,33 +19,66 @@ To run it:
 
 ## The rules
 
-These are **proved** of every plan, for any roads, homes, schools and bells. They're the claims on
-`Plan`, in site/src/rules/plan.stet.
+### Proved
+
+**Of every plan,** for any roads, homes, schools and bells. These are the claims on `Plan`, in
+site/src/rules/plan.stet. promises.stet proves them again with the numbers below written out, so a
+constant can't change unnoticed.
 
 - A child who has any road to a school for their age has exactly one seat, on a run from their own
   corner to the nearest such school. A child with no road has none.
-- Every run reaches its school at least five minutes before the bell. It carries at most 20
-  children, and has time to drive from stop to stop and for each of them to board.
+- Every run reaches its school five to ten minutes before the bell. It carries 1 to 20 children, and
+  has time to drive from stop to stop, and 12 seconds for each of them to board.
 - Nobody rides longer than the ride limit, except a child whose direct drive is already longer than
   that. That child rides at most five minutes more than the direct drive.
-- Every run has exactly one bus. A bus goes on to another run only if it has time to unload and
-  drive there.
+- Every run has exactly one bus. A bus goes on to another run only if it has two minutes to unload,
+  and then time to drive there.
 - No smaller fleet could drive those runs under that rule.
 - The driving times are those of the shortest ways along the roads, at 45 seconds a block.
+- Planning always ends, and never panics unless it runs out of memory or stack.
 
-It's also proved that planning never loops forever, and that placing or moving a school never loses
-a child or changes one's age. That planning never panics is only tested.
+**Of what a parent reads** (commutes.stet, summary.stet, bells.stet and advice.stet):
 
-These are **only tested**:
+- Each child is given the bus, school, boarding time and arrival of their own seat, and wakes 45
+  minutes before boarding. Only a child with no seat is given none.
+- The panel's figures are the plan's: its buses, the children with and without seats, the first
+  alarm, the time by which over half are up, and the longest ride.
+- The fleet that's quoted for other bells, including eight o'clock, is just the one that the town
+  would get if its clocks were turned to them. The spare buses are the eight o'clock fleet less the
+  working one, or none if the bells need more than that.
+- The bells that the search suggests never need more buses than the ones that it began with.
 
-- That the picture, the schedule and the panel's figures match the plan, including when each child
-  wakes and how many buses eight o'clock would take. The tests look in the picture for each kind of
-  thing, and check that each bus is at each stop on time.
-- What the tools do, and how new towns are made.
-- The search for better bells, which may miss the best ones.
+**Of building** (roads.stet, building.stet and town.stet):
 
-The runs themselves are chosen greedily, so other runs might need fewer buses. Nothing checks how
-the bells sound, and the page has only been run on Chromium's software GPU.
+- A road joins two neighboring junctions, and runs both ways. Laying one joins its two ends by the
+  fewest blocks, and changes no other road. Removing a block leaves the rest alone.
+- A bell is from 7:00 to 9:30, in steps of five minutes. That's its type, so a time in between is
+  refused by a guard wherever it isn't ruled out by a proof.
+- Placing or moving a school never loses a child or changes one's age, and moves only the families
+  on its site. They go together to the nearest empty corner, on a road if there is one, and each
+  keeps its own lot.
+- If nothing in a town stands on anything else, or in the river, then that's still so after a school
+  is placed or moved, or homes are added. Building is refused only if the site is wet or taken, the
+  school names have run out, or the families there have nowhere to go.
+
+The proofs stop at the edge of site/src/rules, and take Stet's own library on trust.
+
+### Only tested
+
+- That the page shows those proved values: the panel, the captions, the schedule and the picture,
+  and how times are rounded and written. The tests look in the picture for each kind of thing, and
+  check each child's house and stop, and that each bus is at each stop on time.
+- That each tool applies the right change to the thing that it's used on, that the search's bells
+  are the ones that get set, and Undo.
+- That a new town starts with nothing on top of anything else, and with a seat for everyone outside
+  its hamlet. Also which junctions are too near the river, and that there are nine school names.
+- That the stack is deep enough for planning, with as many runs as the town has lots. The gate
+  tries that natively, and `stet test --js site/src/rules/fleet.tests` as JavaScript.
+- That nothing outside planning and its figures panics.
+- That children share runs at all, and that the search finds better bells. The runs are chosen
+  greedily, so other runs might need fewer buses, and the search may miss the best bells.
+
+Nothing checks how the bells sound, and the page has only been run on Chromium's software GPU.
 
 ## What the brief left open
 
@@ -54,14 +87,16 @@ the bells sound, and the page has only been run on Chromium's software GPU.
 - A child wakes 45 minutes before boarding. The shading is the mean for the houses nearby.
 - The district owns the buses that eight o'clock would take, and those it doesn't need are spare.
 - Bells are from 7:00 to 9:30, in steps of five minutes. A town can have nine schools.
-- Families on a new school's site move to the nearest empty corner, on a road if there is one.
-- Nothing is saved, so a reload starts again from the first town.
+- Families on a new school's site move to the nearest empty corner, on a road if there is one. That
+  road may not lead to a school, and then they're shown as having no seat.
+- Undo goes back 200 changes. Nothing is saved, so a reload starts again from the first town.
 
 ## The code
 
 It's all in site/src. **rules/** plans the morning in whole seconds: atlas.stet measures the roads,
 routes.stet and runs.stet seat the children, and chains.stet, links.stet and fleet.stet share out
-the buses. fleet_proof.stet says why no fleet is smaller. **scene/** draws the map, starting from
+the buses. fleet_proof.stet says why no fleet is smaller, and bells_proof.stet and chains_proof.stet
+why other bells can be judged without planning again. **scene/** draws the map, starting from
 picture.stet. **state/** has what can change, and **views/** has the markup.
 
 The page uses Stet's look, icons, dialog, toasts, tooltips, shortcuts, undo and gestures, and
