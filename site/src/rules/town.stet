@@ -45,6 +45,10 @@ pub data Town {
 
 // A name that no school has yet, or none if the town has all the schools that it can.
 pub fn Town.spare_name(self) -> Text? {
+  claim (result is none) == every name in school_names {
+    any school in @schools { school.name == name }
+  }
+
   claim if result is some(name) {
     every school in @schools { school.name != name }
   }
