@@ -1,3 +1,4 @@
+import ./commutes
 import ./founding
 import ./plan { Plan }
 import ./samples { two_schools }
@@ -25,6 +26,14 @@ test "a family moves a long way to stay on a road, and into a field only if the 
 
   for home in [8, 9] { town = with_homes(town, home) }
   expect with_new_school(town, :middle, 4).children[0].home == grid.columns + 4
+}
+
+test "a family that's moved keeps its seat, though a road that leads nowhere is nearer" {
+  var town = with_homes(with_homes(village(), 3), 5)
+  town.roads.build(grid.columns + 4, 2 * grid.columns + 4)
+  for built in [with_new_school(town, :middle, 4), with_school_moved(town, 1, 4)] {
+    expect commutes.of(Plan(built))[0] is not none and built.children[0].home == 2
+  }
 }
 
 test "a school that's moved keeps its bell, and can be put back where it was" {
