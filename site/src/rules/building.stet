@@ -1,5 +1,7 @@
 // Placing schools and homes.
+import ./atlas { Atlas }
 import ./grid { Junction, blocks_apart }
+import ./runs { school_for }
 import ./town { Child, Level, School, Town, eight_o_clock, lots_per_junction }
 
 pub table Refusal  | reason: Str {
@@ -88,11 +90,38 @@ spec fn can_be_cleared(town: Town, site: Junction) -> Bool {
   not is_lived_at(town, site) or any home: Junction { is_vacant(town, home) }
 }
 
+// Plan's claims say that these are just the children who have a seat.
+spec fn has_seat(town: Town, child: Child) -> Bool {
+  school_for(child, town.schools, Atlas(town.roads)) is not none
+}
+
+spec fn is_joined(town: Town, from: Junction, to: Junction) -> Bool {
+  Atlas(town.roads).drive(from, to) is not none
+}
+
+// Whether the roads lead from `site` to an empty corner.
+spec fn has_room_near(town: Town, site: Junction) -> Bool {
+  any home: Junction {
+    home != site and is_vacant(town, home) and is_joined(town, home, site)
+  }
+}
+
+// The harm in moving a family is that a child who had a seat is left without one.
+spec fn keeps_seat(before: Town, after: Town, child: Int) -> Bool {
+  before.children.get(child) is some(was)
+    and after.children.get(child) is some(now)
+    and if has_seat(before, was) { has_seat(after, now) }
+}
+
 pub fn with_new_school(town: Town, level: Level, site: Junction) -> Town {
   claim succeeds
     == (town.spare_name() is not none and is_open(town, site) and can_be_cleared(town, site))
   claim if succeeds { are_the_same_children(town.children, result.children) }
   claim if succeeds { are_rehoused(town, site, result.children) }
+  claim if succeeds and (has_room_near(town, site) or not is_lived_at(town, site)) {
+    every number in 0..town.children.size { keeps_seat(town, result, number) }
+  }
+
   claim if succeeds and is_tidy(town) { is_tidy(result) }
   claim if succeeds {
     town.spare_name() is some(name)
@@ -117,6 +146,13 @@ pub fn with_school_moved(town: Town, school: Size, site: Junction) -> Town {
   claim if succeeds and stays { identical(result, town) }
   claim if succeeds and not stays {
     are_rehoused(Town { ..town, schools: result.schools }, site, result.children)
+  }
+
+  // Others may lose their seats as the school leaves them, but not those who make way for it.
+  claim if succeeds and has_room_near(Town { ..town, schools: result.schools }, site) {
+    every number, child in town.children {
+      if child.home == site { keeps_seat(town, result, number) }
+    }
   }
 
   claim if succeeds and is_tidy(town) { is_tidy(result) }
