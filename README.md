@@ -55,8 +55,9 @@ constant can't change unnoticed.
 - A bell is from 7:00 to 9:30, in steps of five minutes. That's its type, so a time in between is
   refused by a guard wherever it isn't ruled out by a proof.
 - Placing or moving a school never loses a child or changes one's age, and moves only the families
-  on its site. They go together to the nearest empty corner, on a road if there is one, and each
-  keeps its own lot.
+  on its site. They go together to the nearest empty corner that their roads lead to, and each keeps
+  its own lot. As long as there is such a corner, none of them loses a seat. A new school costs
+  nobody else a seat.
 - If nothing in a town stands on anything else, or in the river, then that's still so after a school
   is placed or moved, or homes are added. Building is refused only if the site is wet or taken, the
   school names have run out, or the families there have nowhere to go.
@@ -87,8 +88,8 @@ Nothing checks how the bells sound, and the page has only been run on Chromium's
 - A child wakes 45 minutes before boarding. The shading is the mean for the houses nearby.
 - The district owns the buses that eight o'clock would take, and those it doesn't need are spare.
 - Bells are from 7:00 to 9:30, in steps of five minutes. A town can have nine schools.
-- Families on a new school's site move to the nearest empty corner, on a road if there is one. That
-  road may not lead to a school, and then they're shown as having no seat.
+- If the roads from a school's site lead to no empty corner, its families move to the nearest one on
+  any road, or else into a field. They may then be shown as having no seat.
 - Undo goes back 200 changes. Nothing is saved, so a reload starts again from the first town.
 
 ## The code

@@ -64,6 +64,36 @@ pub proof fn no_way_is_quicker(atlas: Atlas, way: [Junction], from: Junction, to
   if way.size > 1 { no_way_is_quicker(atlas, way[1..], way[1], to) }
 }
 
+pub proof fn knows_where_roads_lead(atlas: Atlas, to: Junction) {
+  claim every from: Junction {
+    (atlas.drive(from, to) is not none) == atlas.roads.lead(from, to)
+  }
+
+  prove every from: Junction, way: List<Junction> {
+    if atlas.roads.is_way(way, from, to) { atlas.drive(from, to) is not none }
+  } by {
+    no_way_is_quicker(atlas, way, from, to)
+  }
+
+  prove every from: Junction {
+    if atlas.drive(from, to) is not none { atlas.roads.lead(from, to) }
+  } by {
+    if atlas.way(from, to) is some(way) { prove atlas.roads.is_way(way, from, to) }
+  }
+}
+
+// If roads lead to one junction, and others on from there, then they lead all the way.
+pub proof fn ways_join_up(atlas: Atlas, from: Junction, via: Junction, to: Junction) {
+  require atlas.drive(from, via) is not none and atlas.drive(via, to) is not none
+  claim atlas.drive(from, to) is not none
+  decreases atlas.drive(from, via) else 0
+
+  if atlas.way(from, via) is some(way) and way.size > 1 {
+    no_way_is_quicker(atlas, way[1..], way[1], via)
+    ways_join_up(atlas, way[1], via, to)
+  }
+}
+
 spec fn is_measured(roads: Roads, goal: Junction, blocks: [Size?]) -> Bool {
   blocks.size == junction_count and blocks[goal] == 0 and every here in 0..junction_count {
     leads_to_goal(roads, goal, blocks, here)

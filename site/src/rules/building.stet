@@ -1,7 +1,6 @@
 // Placing schools and homes.
-import ./atlas { Atlas }
+import ./atlas { Atlas, knows_where_roads_lead, ways_join_up }
 import ./grid { Junction, blocks_apart }
-import ./runs { school_for }
 import ./town { Child, Level, School, Town, eight_o_clock, lots_per_junction }
 
 pub table Refusal  | reason: Str {
@@ -73,14 +72,17 @@ spec fn are_rehoused(town: Town, site: Junction, after: [Child]) -> Bool {
   }
 }
 
-// A junction on a road is better than one that isn't, and otherwise the nearer is better.
+// Best is a junction that the roads join to the site, and next is one on any road. Of two that are
+// alike in that, the nearer is better.
 spec fn is_best_home(town: Town, site: Junction, home: Junction) -> Bool {
   is_vacant(town, home) and every other: Junction {
     if is_vacant(town, other) {
-      if town.roads.reaches(other) == town.roads.reaches(home) {
-        blocks_apart(home, site) <= blocks_apart(other, site)
-      } else {
+      if town.roads.lead(other, site) != town.roads.lead(home, site) {
+        town.roads.lead(home, site)
+      } else if town.roads.reaches(other) != town.roads.reaches(home) {
         town.roads.reaches(home)
+      } else {
+        blocks_apart(home, site) <= blocks_apart(other, site)
       }
     }
   }
@@ -90,20 +92,16 @@ spec fn can_be_cleared(town: Town, site: Junction) -> Bool {
   not is_lived_at(town, site) or any home: Junction { is_vacant(town, home) }
 }
 
-// Plan's claims say that these are just the children who have a seat.
+// These are the children who have a seat, as `nobody_is_left_behind` in plan.stet says.
 spec fn has_seat(town: Town, child: Child) -> Bool {
-  school_for(child, town.schools, Atlas(town.roads)) is not none
-}
-
-spec fn is_joined(town: Town, from: Junction, to: Junction) -> Bool {
-  Atlas(town.roads).drive(from, to) is not none
+  any school in town.schools {
+    school.level == child.level and town.roads.lead(child.home, school.site)
+  }
 }
 
 // Whether the roads lead from `site` to an empty corner.
 spec fn has_room_near(town: Town, site: Junction) -> Bool {
-  any home: Junction {
-    home != site and is_vacant(town, home) and is_joined(town, home, site)
-  }
+  any home: Junction { is_vacant(town, home) and town.roads.lead(home, site) }
 }
 
 // The harm in moving a family is that a child who had a seat is left without one.
@@ -118,8 +116,12 @@ pub fn with_new_school(town: Town, level: Level, site: Junction) -> Town {
     == (town.spare_name() is not none and is_open(town, site) and can_be_cleared(town, site))
   claim if succeeds { are_the_same_children(town.children, result.children) }
   claim if succeeds { are_rehoused(town, site, result.children) }
-  claim if succeeds and (has_room_near(town, site) or not is_lived_at(town, site)) {
-    every number in 0..town.children.size { keeps_seat(town, result, number) }
+  claim if succeeds {
+    every number, child in town.children {
+      if child.home != site or has_room_near(Town { ..town, schools: result.schools }, site) {
+        keeps_seat(town, result, number)
+      }
+    }
   }
 
   claim if succeeds and is_tidy(town) { is_tidy(result) }
@@ -172,21 +174,39 @@ pub fn with_school_moved(town: Town, school: Size, site: Junction) -> Town {
   built
 }
 
-// The families on a school's site move to the nearest empty junction, on a road if there's one.
+// The families on a school's site move to the nearest empty junction. They stay on their own roads
+// if there's room, so that they can still reach every school that they could before.
 fn rehoused(town: Town, site: Junction) -> List<Child> {
   claim succeeds == can_be_cleared(town, site)
   claim if succeeds { are_the_same_children(town.children, result) }
   claim if succeeds { are_rehoused(town, site, result) }
+  claim if succeeds and has_room_near(town, site) {
+    every number, child in town.children {
+      if has_seat(town, child) { has_seat(town, result[number]) }
+    }
+  }
 
   homes = Set.of(town.children.map(child => child.home))
   if not homes.has(site) { return town.children }
   vacant = grid.all_junctions().filter(it => not homes.has(it) and obstacle(town, it) is none)
-  home = vacant.min_by(it => (not town.roads.reaches(it), blocks_apart(it, site)))
-    else fail Refusal.nowhere_to_move
+  atlas = Atlas(town.roads)
+  home = vacant.min_by(
+    it => (atlas.drive(it, site) is none, not town.roads.reaches(it), blocks_apart(it, site))
+  ) else fail Refusal.nowhere_to_move
 
   // No vacant junction has been overlooked, so the best on the list is the best that there is.
   prove every other: Junction { vacant.has(other) == is_vacant(town, other) }
+  proof knows_where_roads_lead(atlas, site)
   prove is_best_home(town, site, home)
+
+  // From the new home, a bus can drive back to the site, and on to wherever it could from there.
+  prove every to: Junction {
+    if has_room_near(town, site) and town.roads.lead(site, to) { town.roads.lead(home, to) }
+  } by {
+    knows_where_roads_lead(atlas, to)
+    ways_join_up(atlas, home, site, to)
+  }
+
   town.children.map(child => if child.home == site { Child { ..child, home } } else { child })
 }
 

@@ -29,6 +29,11 @@ pub spec fn Roads.is_way(self, way: [Junction], from: Junction, to: Junction) ->
     and every step in 1..way.size { @joins(way[step - 1], way[step]) }
 }
 
+// Whether there's any way at all from one junction to the other.
+pub spec fn Roads.lead(self, from: Junction, to: Junction) -> Bool {
+  any way: List<Junction> { @is_way(way, from, to) }
+}
+
 // Lays a road from one junction to the other, as straight as the grid allows.
 pub fn Roads.build(edit self, from: Junction, to: Junction) {
   spec laid = grid.line_between(from, to)
