@@ -67,3 +67,15 @@ test "the eraser clears the house that it's on, and Undo brings it back" {
   tab.click("Undo")
   expect has_house(tab, child.home, child.lot)
 }
+
+test "the eraser closes the school whose clock is in front, and not the one behind it" {
+  set_time_limit(6m)
+  tab = open_town()
+  tab.click("High")
+  drag_on_grid(tab, [place_of(first_town.schools[0].site) + vec2(0, 1)])
+  tab.click("Erase")
+
+  // Ginkgo's clock covers Alder's door.
+  drag_on_map(tab, [site_of(first_town, 0) - vec2(0, 0.2)])
+  expect tab.has_text(css(".bells"), "Alder") and not tab.has_text(css(".bells"), "Ginkgo")
+}
