@@ -17,6 +17,9 @@ pub const clock_offset = vec2(0, -1.0)
 pub const door_offset = vec2(0, -0.16)
 pub const clock_radius: F32 = 0.47
 
+// From the middle of the clock to where its bell hangs.
+const bell_offset = vec2(0, -clock_radius - 0.25)
+
 const ink = rgb(0.012, 0.014, 0.035)
 const brick = rgb(0.78, 0.66, 0.5)
 const brass = rgb(1, 0.62, 0.1)
@@ -45,9 +48,26 @@ pub Schoolhouse is Figure {
   }
 }
 
+// The distances from a place on the map to the outlines of a school's two parts, which the pointer
+// goes by.
+pub fn Schoolhouse.to_building(self, on_map: Vec2) -> F32 {
+  min(to_walls(on_map - @at), to_roof(on_map - @at)) - 0.02
+}
+
+pub fn Schoolhouse.to_clock(self, on_map: Vec2) -> F32 {
+  point = on_map - @at - clock_offset
+  face = min(point.length() - clock_radius - 0.025, @to_knob(point) - 0.022)
+  min(face, to_bell(point - bell_offset) - 0.018)
+}
+
+fn to_walls(point: Vec2) -> F32 { shapes.box(point + vec2(0, 0.29), vec2(0.5, 0.14), 0.01) }
+
+fn to_roof(point: Vec2) -> F32 {
+  shapes.box(point + vec2(0, 0.5), vec2(0.63 + (point.y + 0.3) * 0.5, 0.095), 0.02)
+}
+
 fn Schoolhouse.building_at(self, point: Vec2, stage: Stage) -> Rgba {
-  walls = shapes.box(point + vec2(0, 0.29), vec2(0.5, 0.14), 0.01)
-  roof = shapes.box(point + vec2(0, 0.5), vec2(0.63 + (point.y + 0.3) * 0.5, 0.095), 0.02)
+  (walls, roof) = (to_walls(point), to_roof(point))
   pane = vec2(modulo(point.x.abs(), 0.125) - 0.0625, point.y + 0.29)
   windows = max(shapes.box(pane, vec2(0.035, 0.055), 0.005), (point.x.abs() - 0.31).abs() - 0.18)
   door = shapes.box(point + vec2(0, 0.24), vec2(0.065, 0.09), 0.03)
@@ -64,12 +84,21 @@ fn Schoolhouse.building_at(self, point: Vec2, stage: Stage) -> Rgba {
 // Here and below, `point` is measured from the middle of the clock.
 fn Schoolhouse.add_bell(self, under: Rgba, point: Vec2, stage: Stage) -> Rgba {
   swing = if 0 < @ringing(stage) < 1 { sin(stage.beat * 16) * 0.6 } else { 0 }
-  hung = (point + vec2(0, clock_radius + 0.25)).rotate(direction(swing))
-  body = max(
+  hung = (point - bell_offset).rotate(direction(swing))
+  body = to_bell(hung)
+  stage.paint(stage.paint(under, ink, body - 0.018), brass * (0.85 + hung.x * 3), body)
+}
+
+// `hung` is measured from where the bell hangs.
+fn to_bell(hung: Vec2) -> F32 {
+  max(
     shapes.line(hung, vec2(0, 0.06), vec2(0, 0.3)) - 0.065 - exp(hung.y * 17 - 6.3),
     hung.y - 0.19,
   )
-  stage.paint(stage.paint(under, ink, body - 0.018), brass * (0.85 + hung.x * 3), body)
+}
+
+fn Schoolhouse.to_knob(self, point: Vec2) -> F32 {
+  (point - hand(@bell / 3600) * (clock_radius - 0.03)).length() - 0.085
 }
 
 fn Schoolhouse.add_clock(self, under: Rgba, point: Vec2, stage: Stage) -> Rgba {
@@ -81,7 +110,7 @@ fn Schoolhouse.add_clock(self, under: Rgba, point: Vec2, stage: Stage) -> Rgba {
     shapes.line(point, Vec2.zero(), minute_hand * 0.42) - 0.02,
     shapes.line(point, Vec2.zero(), hour_hand * 0.2) - 0.032,
   )
-  knob = (point - minute_hand * (clock_radius - 0.03)).length() - 0.085
+  knob = @to_knob(point)
 
   var color = stage.paint(under, ink, rim - 0.025)
   color = stage.paint(color, @color, rim)

@@ -5,11 +5,11 @@ import ../rules/town { Town }
 import ./scenery { Scenery }
 import ./targets
 
-// Whether a school's shader paints over this place on the map.
+// Whether a school's shader paints over most of the pixel at this place on the map.
 fn covers(school: Schoolhouse, on_map: Vec2, stage: Stage) -> Bool {
   point = on_map - school.at
   under_clock = school.add_bell(school.building_at(point, stage), point - clock_offset, stage)
-  school.add_clock(under_clock, point - clock_offset, stage).a > 0.99
+  school.add_clock(under_clock, point - clock_offset, stage).a > 0.5
 }
 
 test "wherever a school can be seen, a press takes hold of that one, however close they stand" {

@@ -5,21 +5,29 @@ import ../rules/grid { Junction, nearest_junction, place_of }
 import ../rules/town { Town, hour }
 import ./houses { place_of_home }
 import ./land { Land }
-import ./schools { clock_offset, clock_radius }
+import ./schools { Schoolhouse, clock_offset }
 import ./shapes
 
 pub type Target = clock(school: Size) | school(Size) | house(child: Size) | road(Junction, Junction)
 
-pub fn at(town: Town, on_map: Vec2) -> Target? {
-  land = Land.of(town)
-  for number in 0..town.schools.size {
-    offset = on_map - site_of(town, number)
-    if shapes.box(offset + vec2(0, 0.27), vec2(0.55, 0.22), 0) < 0 { return :school(number) }
-    if (offset - clock_offset).length() < clock_radius + 0.12 { return :clock(number) }
-  }
+// A press this near to a school counts, if it isn't on another.
+const slack: F32 = 0.08
 
+pub fn at(town: Town, on_map: Vec2) -> Target? {
+  if school_at(town, on_map) is some(target) { return target }
+  land = Land.of(town)
   house = town.children.find_where(child => (place_of_home(child, land) - on_map).length() < 0.17)
   if house is some(child) { :house(child) } else { road_at(town, land.to_grid(on_map)) }
+}
+
+// Schools are drawn from north to south, so where two overlap, the southern one is in front.
+fn school_at(town: Town, on_map: Vec2) -> Target? {
+  drawn = town.schools.map(school => Schoolhouse.of(school, Land.of(town)))
+  ranks = drawn.map(it => (max(min(it.to_clock(on_map), it.to_building(on_map)), 0), -it.at.y))
+  number = try ranks.find(try ranks.min())
+  (to_clock, to_building) = (drawn[number].to_clock(on_map), drawn[number].to_building(on_map))
+  if min(to_clock, to_building) > slack { return none }
+  if to_clock <= max(to_building, 0) { :clock(number) } else { :school(number) }
 }
 
 // Near a junction it's not clear which road is meant, so only a block's middle part counts.
