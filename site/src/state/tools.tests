@@ -79,3 +79,14 @@ test "the eraser closes the school whose clock is in front, and not the one behi
   drag_on_map(tab, [site_of(first_town, 0) - vec2(0, 0.2)])
   expect tab.has_text(css(".bells"), "Alder") and not tab.has_text(css(".bells"), "Ginkgo")
 }
+
+test "the eraser clears the houses that it's dragged over, even behind a school's clock" {
+  set_time_limit(6m)
+  tab = open_town()
+  behind = place_of(first_town.schools[0].site - grid.columns)
+  tab.click("Erase")
+
+  // There's a house at each end of this drag, and two more between them.
+  drag_on_grid(tab, [behind + vec2(-0.7, -0.3), behind + vec2(0.7, -0.3)])
+  expect seats(tab) == "478 children have a seat. 6 have no road to school."
+}
