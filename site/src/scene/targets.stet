@@ -41,6 +41,21 @@ fn road_at(town: Town, on_grid: Vec2) -> Target? {
   :road(from, to)
 }
 
+// The town without the houses and roads that lie between two places on the map. A quick drag
+// reports few places, so the ones in between are filled in.
+pub fn erased(take town: Town, from: Vec2, to: Vec2) -> Town {
+  steps = ((to - from).length() * 10).to_int_clamped(0, 400) + 1
+  for step in 1..=steps {
+    match at(town, from.mix(to, F32(step) / F32(steps))) else continue {
+      :house(child) => _ = town.children.remove(child)
+      :road(a, b) => town.roads.remove(a, b)
+      else => {}
+    }
+  }
+
+  town
+}
+
 pub fn site_of(town: Town, school: Size) -> Vec2 {
   Land.of(town).to_map(place_of(town.schools[school].site))
 }

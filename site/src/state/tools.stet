@@ -111,7 +111,7 @@ fn apply(from: Vec2, to: Vec2) {
       district.try_out(building.with_new_school(district.settled, level, junction_under(to)))
     :road(end) => lay_road(end, junction_under(to))
     :homes => district.try_out(building.with_homes(district.plan.town, junction_under(to)))
-    :eraser => erase_along(from, to)
+    :eraser => district.try_out(targets.erased(district.plan.town, from, to))
   }
 }
 
@@ -136,19 +136,4 @@ fn close_school_at(at: Vec2) {
   _ = town.schools.remove(number)
   district.change_to(town)
   @grip = none
-}
-
-// A quick drag reports few places, so the ones in between are filled in.
-fn erase_along(from: Vec2, to: Vec2) {
-  var town = district.plan.town
-  steps = ((to - from).length() * 10).to_int_clamped(0, 400) + 1
-  for step in 1..=steps {
-    match targets.at(town, from.mix(to, F32(step) / F32(steps))) else continue {
-      :house(child) => _ = town.children.remove(child)
-      :road(a, b) => town.roads.remove(a, b)
-      else => {}
-    }
-  }
-
-  district.try_out(town)
 }
