@@ -14,7 +14,11 @@ pub type Target = clock(school: Size) | school(Size) | house(child: Size) | road
 const slack: F32 = 0.08
 
 pub fn at(town: Town, on_map: Vec2) -> Target? {
-  if school_at(town, on_map) is some(target) { return target }
+  school_at(town, on_map) else return on_ground(town, on_map)
+}
+
+// The house or the road at this place, even if a school hides it.
+fn on_ground(town: Town, on_map: Vec2) -> Target? {
   land = Land.of(town)
   house = town.children.find_where(child => (place_of_home(child, land) - on_map).length() < 0.17)
   if house is some(child) { :house(child) } else { road_at(town, land.to_grid(on_map)) }
@@ -46,7 +50,7 @@ fn road_at(town: Town, on_grid: Vec2) -> Target? {
 pub fn erased(take town: Town, from: Vec2, to: Vec2) -> Town {
   steps = ((to - from).length() * 10).to_int_clamped(0, 400) + 1
   for step in 1..=steps {
-    match at(town, from.mix(to, F32(step) / F32(steps))) else continue {
+    match on_ground(town, from.mix(to, F32(step) / F32(steps))) else continue {
       :house(child) => _ = town.children.remove(child)
       :road(a, b) => town.roads.remove(a, b)
       else => {}
