@@ -90,3 +90,11 @@ test "the eraser clears the houses that it's dragged over, even behind a school'
   drag_on_grid(tab, [behind + vec2(-0.7, -0.3), behind + vec2(0.7, -0.3)])
   expect seats(tab) == "478 children have a seat. 6 have no road to school."
 }
+
+test "a quick drag of the Homes tool fills every corner on its way" {
+  set_time_limit(6m)
+  tab = open_town()
+  tab.click("Homes")
+  drag_on_grid(tab, [vec2(0, 0), vec2(0, 5)])
+  expect seats(tab) == "482 children have a seat. 30 have no road to school."
+}
