@@ -98,3 +98,21 @@ test "a quick drag of the Homes tool fills every corner on its way" {
   drag_on_grid(tab, [vec2(0, 0), vec2(0, 5)])
   expect seats(tab) == "482 children have a seat. 30 have no road to school."
 }
+
+test "a tool that's dragged does the same whether the pointer is quick or slow" {
+  set_time_limit(6m)
+  (label, from, to) = each(
+    ("Road", vec2(21, 1), vec2(21, 7)),
+    ("Homes", vec2(9, 7), vec2(15, 7)),
+    ("Erase", vec2(20.7, -0.7), vec2(20.7, 1)),
+  )
+
+  tab = open_town()
+  before = seats(tab)
+  tab.click(label)
+  drag_on_grid(tab, List.filled_by(7, step => from.mix(to, F32(step) / 6)))
+  slowly = seats(tab)
+  tab.click("Undo")
+  drag_on_grid(tab, [from, to])
+  expect seats(tab) == slowly and slowly != before
+}
