@@ -110,7 +110,7 @@ fn apply(from: Vec2, to: Vec2) {
     :new_school(level) =>
       district.try_out(building.with_new_school(district.settled, level, junction_under(to)))
     :road(end) => lay_road(end, junction_under(to))
-    :homes => district.try_out(building.with_homes(district.plan.town, junction_under(to)))
+    :homes => add_homes(junction_under(from), junction_under(to))
     :eraser => district.try_out(targets.erased(district.plan.town, from, to))
   }
 }
@@ -127,6 +127,19 @@ fn lay_road(from: Junction, to: Junction) {
   var town = district.plan.town
   town.roads.build(from, to)
   @grip = :road(to)
+  district.try_out(town)
+}
+
+// A quick drag reports few places, so the junctions in between are filled in, where there's room.
+fn add_homes(from: Junction, to: Junction) {
+  var town = district.plan.town
+  for home in grid.line_between(from, to) {
+    town = building.with_homes(town, home) catch refusal {
+      if from == to { fail refusal }
+      continue
+    }
+  }
+
   district.try_out(town)
 }
 
