@@ -1,5 +1,5 @@
-import shading { vec2 }
-import test_tabs { css }
+import shading { Vec2, vec2 }
+import test_tabs { BrowserTab, css }
 import ../looking {
   bells, color_on_grid, color_on_map, drag_on_grid, drag_on_map, first_land, first_town, fleet,
   is_yellow, look_at_time, open_town, pixel_of, point_at, redraw, seats,
@@ -121,6 +121,24 @@ test "a second finger takes back what the first had begun" {
   tab.finger_up(finger: 2)
   tab.finger_up()
   expect seats(tab) == first_seats and tab.is_disabled("Undo")
+}
+
+// Puts a finger on the map, slides it a little, and then pinches with a second one.
+fn pinch_at(tab: BrowserTab, on_map: Vec2) {
+  (x, y) = pixel_of(tab, on_map)
+  tab.finger_down(css("canvas"), x, y)
+  tab.finger_move(css("canvas"), x + 30.0, y)
+  tab.finger_down(css("canvas"), x + 80.0, y, finger: 2)
+  tab.finger_up(finger: 2)
+  tab.finger_up()
+}
+
+test "a pinch that begins on a school doesn't close it" {
+  set_time_limit(6m)
+  tab = open_town()
+  tab.click("Erase")
+  pinch_at(tab, clock_of(first_town, 0))
+  expect bells(tab).size == 6
 }
 
 test "pointing at a house tells its child's morning" {
