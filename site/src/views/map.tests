@@ -141,6 +141,26 @@ test "a pinch that begins on a school doesn't close it" {
   expect bells(tab).size == 6
 }
 
+test "no pinch changes the town, whatever the tool and whatever it begins on" {
+  set_time_limit(6m)
+  tab = open_town()
+  places = [
+    clock_of(first_town, 0) - vec2(0, 0.3),
+    site_of(first_town, 0) - vec2(0, 0.3),
+    houses.place_of_home(first_town.children[0], first_land),
+  ]
+
+  for tool in tools.Tool.all {
+    tab.click(tool.label)
+    for place in places {
+      pinch_at(tab, place)
+      expect tab.is_disabled("Undo")
+    }
+  }
+
+  expect seats(tab) == first_seats and bells(tab).size == 6
+}
+
 test "pointing at a house tells its child's morning" {
   set_time_limit(6m)
   tab = open_town()
