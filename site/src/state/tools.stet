@@ -28,6 +28,7 @@ type Grip =
   | road(end: Junction)
   | homes
   | eraser
+  | closed_school
 
 pub var tool = Tool.hand
 
@@ -112,6 +113,7 @@ fn apply(from: Vec2, to: Vec2) {
     :road(end) => lay_road(end, junction_under(to))
     :homes => add_homes(junction_under(from), junction_under(to))
     :eraser => district.try_out(targets.erased(district.plan.town, from, to))
+    :closed_school => {}
   }
 }
 
@@ -143,10 +145,11 @@ fn add_homes(from: Junction, to: Junction) {
   district.try_out(town)
 }
 
+// The rest of the drag erases nothing more, but it can still be taken back.
 fn close_school_at(at: Vec2) {
   var town = district.plan.town
   some(:school(number) | :clock(number)) = targets.at(town, at) else return
   _ = town.schools.remove(number)
-  district.change_to(town)
-  @grip = none
+  district.try_out(town)
+  @grip = :closed_school
 }
