@@ -80,3 +80,15 @@ test "the search gives way to someone who moves a bell" {
   wait(5s)
   expect tab.is_visible("Find better bells") and fleet(tab)[0] == "27"
 }
+
+test "bells that the search has found aren't lost by asking for a new town and undoing that" {
+  set_time_limit(4m)
+  tab = open_tab("/")
+  tab.click("Pause")
+  tab.click("Find better bells")
+  wait(500ms)
+  found = bells(tab)
+  tab.click("New town")
+  tab.click("Undo")
+  expect bells(tab) == found
+}
