@@ -92,3 +92,32 @@ test "bells that the search has found aren't lost by asking for a new town and u
   tab.click("Undo")
   expect bells(tab) == found
 }
+
+type Interruption = none_at_all | stop | all_at_eight | new_town | bell | ride_limit
+
+test "however the search is interrupted, Undo takes back that change and then the search's" {
+  set_time_limit(4m)
+  interruption = each(Interruption.all)
+  tab = open_tab("/")
+  tab.click("Pause")
+  first = bells(tab)
+  tab.click("Find better bells")
+  wait(500ms)
+  found = bells(tab)
+  match interruption {
+    :none_at_all => {}
+    :stop => tab.click("Stop looking")
+    :all_at_eight => tab.click("All at eight")
+    :new_town => tab.click("New town")
+    :bell => tab.type("Elm's bell", "{7 * hour}")
+    :ride_limit => tab.type("Ride limit", "20")
+  }
+
+  if interruption is not :none_at_all | :stop { tab.click("Undo") }
+  expect bells(tab) == found and found != first and tab.value("Ride limit") == "30"
+  tab.click("Undo")
+  wait(5s)
+  expect bells(tab) == first and tab.is_disabled("Undo")
+  tab.click("Redo")
+  expect bells(tab) == found
+}
