@@ -2,6 +2,7 @@
 import random
 import widgets/toasts
 import ../rules/advice
+import ../rules/town { Town }
 import ./district
 
 const tries_per_round = 12
@@ -18,10 +19,15 @@ pub action search() {
 
   district.settle()
   buses_before = district.plan.duties.size
-  var idle_rounds = 0
+  var idle_rounds = 0, has_a_step = false
   while idle_rounds < patience {
-    has_improved = try_a_round()
+    town = try_a_round()
+    has_improved = town != district.plan.town
     idle_rounds = if has_improved { 0 } else { idle_rounds + 1 }
+
+    // All that one search finds is one step to undo.
+    if has_a_step { district.amend_to(town) } else { district.change_to(town) }
+    has_a_step = has_a_step or has_improved
     revision = district.revision
     await sleep(if has_improved { 220ms } else { 16ms })
 
@@ -29,7 +35,6 @@ pub action search() {
     if district.revision != revision { return }
   }
 
-  district.settle()
   saved = buses_before - district.plan.duties.size
   toasts.show(
     if saved > 0 {
@@ -40,18 +45,13 @@ pub action search() {
   )
 }
 
-pub fn stop() {
-  search.stop()
-  district.settle()
-}
+pub fn stop() { search.stop() }
 
-fn try_a_round() -> Bool {
+fn try_a_round() -> Town {
   var town = district.plan.town
   for school, bell in advice.improve(district.plan, tries_per_round, edit @rng) {
     town.schools[school].bell = bell
   }
 
-  if town == district.plan.town { return false }
-  district.try_out(town)
-  true
+  town
 }

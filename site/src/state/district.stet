@@ -38,6 +38,12 @@ pub fn change_to(take town: Town) {
   settle()
 }
 
+// Makes this change a part of the last step, so that one Undo takes back both.
+pub fn amend_to(take town: Town) {
+  try_out(town)
+  @settled = @plan.town
+}
+
 pub fn undo_change() {
   settle()
   @history.undo(edit @settled)
