@@ -70,7 +70,7 @@ The proofs stop at the edge of site/src/rules, and take Stet's own library on tr
   and how times are rounded and written. The tests look in the picture for each kind of thing, and
   check each child's house and stop, and that each bus is at each stop on time.
 - That each tool applies the right change to the thing that it's used on, that the search's bells
-  are the ones that get set, and Undo.
+  are the ones that get set, Undo, and that a reload keeps the town.
 - That a new town starts with nothing on top of anything else, and with a seat for everyone outside
   its hamlet. Also which junctions are too near the river, and that there are nine school names.
 - That the stack is deep enough for planning, with as many runs as the town has lots. The gate
@@ -90,7 +90,8 @@ Nothing checks how the bells sound, and the page has only been run on Chromium's
 - Bells are from 7:00 to 9:30, in steps of five minutes. A town can have nine schools.
 - If the roads from a school's site lead to no empty corner, its families move to the nearest one on
   any road, or else into a field. They may then be shown as having no seat.
-- Undo goes back 200 changes. Nothing is saved, so a reload starts again from the first town.
+- The browser keeps one town, which all its tabs share. Undo goes back 200 changes, but not past a
+  reload or another tab's change.
 
 ## The code
 

@@ -1,4 +1,5 @@
 // The town's roads. Each is one block long, and can be driven in both directions.
+import json { Json }
 import ./grid { Junction, are_next_door, junction_count }
 
 // `exits` lists, for each junction, the junctions that its roads lead to.
@@ -7,6 +8,9 @@ pub type Roads { pub readonly exits: List<List<Junction>> } where exits.size == 
   claim every from in 0..junction_count {
     every to in @exits[from] { are_next_door(from, to) and @exits[to].has(from) }
   }
+
+// Roads that break that claim can't be read.
+pub Roads is Json
 
 pub fn Roads.new() -> Roads {
   claim every a: Junction, b: Junction { not result.joins(a, b) }

@@ -1,4 +1,5 @@
 // All that a person can change: the roads, the children's homes, the schools and their bells.
+import json { Json }
 import ./grid { Junction }
 import ./river { River }
 import ./roads { Roads }
@@ -42,6 +43,8 @@ pub data Town {
   depot: Junction = 0,
   ride_limit: RideMinutes = 30,
 }
+
+Town is Json
 
 // A name that no school has yet, or none if the town has all the schools that it can.
 pub fn Town.spare_name(self) -> Text? {

@@ -1,22 +1,36 @@
-// The town that's being planned, its plan, and the earlier towns that Undo goes back to.
+// The town that's being planned, its plan, and the earlier towns that Undo goes back to. The
+// browser keeps the town from one visit to the next.
+import json { Json }
+import storage
 import extra/undo { History }
 import ../rules/founding
 import ../rules/plan { Plan }
 import ../rules/summary { Summary }
 import ../rules/town { Bell, RideMinutes, Town, eight_o_clock }
+import ./tools
 
 pub const first_seed = 1
 
-pub var plan = Plan(founding.found(first_seed))
+// `seed` is that of the last new town.
+data Saved { town: Town, seed: Int }
+Saved is Json
+
+live saved = storage.slot(
+  "district",
+  Saved { town: founding.found(first_seed), seed: first_seed },
+  on.outside_change: take_up_saved(),
+)
+
+pub var plan = Plan(@saved.value.town)
 
 // This goes up with each new plan, which is quicker to notice than comparing plans.
 pub var revision = 0
 
 // The town as it was before the drag that's under way, if there is one.
-pub var settled = founding.found(first_seed)
+pub var settled = @saved.value.town
 
 var history = History<Town>.new(max_steps: 200)
-var seed = first_seed
+var seed = @saved.value.seed
 
 pub live figures = Summary.of(@plan)
 pub live can_undo = @history.can_undo()
@@ -30,7 +44,9 @@ pub fn try_out(take town: Town) {
 }
 
 pub fn settle() {
-  if @settled != @plan.town { @history.record(replace(edit @settled, @plan.town)) }
+  if @settled == @plan.town { return }
+  @history.record(@settled)
+  keep(@plan.town)
 }
 
 pub fn change_to(take town: Town) {
@@ -40,19 +56,31 @@ pub fn change_to(take town: Town) {
 
 // Makes this change a part of the last step, so that one Undo takes back both.
 pub fn amend_to(take town: Town) {
-  try_out(town)
-  @settled = @plan.town
+  if town != @settled { keep(town) }
 }
 
 pub fn undo_change() {
   settle()
-  @history.undo(edit @settled)
-  try_out(@settled)
+  if @history.undo(edit @settled) { keep(@settled) }
 }
 
 pub fn redo_change() {
   settle()
-  @history.redo(edit @settled)
+  if @history.redo(edit @settled) { keep(@settled) }
+}
+
+// Every change that's final comes through here.
+fn keep(town: Town) {
+  @settled = town
+  try_out(town)
+  @saved.set(Saved { town, seed: @seed })
+}
+
+// Another tab has changed the town. This one's steps would undo that work, so they're forgotten.
+fn take_up_saved() {
+  (@settled, @seed) = (@saved.value.town, @saved.value.seed)
+  @history.clear()
+  tools.cancel()
   try_out(@settled)
 }
 

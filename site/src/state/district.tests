@@ -1,6 +1,8 @@
 import shading { vec2 }
-import test_tabs { BrowserTab, css, open_tab, wait }
-import ../looking { bells, drag_on_grid, drag_on_map, first_town, fleet, open_town, seats }
+import test_tabs { BrowserTab, css, open_tab, role, wait }
+import ../looking {
+  bells, drag_on_grid, drag_on_map, first_town, fleet, open_town, point_at, seats,
+}
 import ../rules/town { hour }
 import ../scene/targets { clock_of }
 
@@ -68,4 +70,63 @@ test "a reload keeps what each tool has built or cleared" {
   before = panel(tab)
   tab.reload()
   expect panel(tab) == before and seats(tab) == "492 children have a seat." and bells(tab).size == 6
+}
+
+test "after a reload, New town still gives a town that hasn't been seen" {
+  tab = open_tab("/")
+  first = panel(tab)
+  tab.click("New town")
+  second = panel(tab)
+  tab.reload()
+  tab.click("New town")
+  expect panel(tab) != first and panel(tab) != second
+}
+
+test "two tabs show one town, and neither can undo the other's work" {
+  (one, other) = (open_tab("/"), open_tab("/"))
+  one.click("New town")
+  other.click("All at eight")
+  expect panel(one) == panel(other) and bells(one).all(bell => bell == "8:00")
+  expect one.is_disabled("Undo")
+  other.click("Undo")
+  expect panel(one) == panel(other) and seats(one) != seats(open_tab("/", browser: "phone"))
+}
+
+test "a drag ends if another tab closes the school that it holds" {
+  set_time_limit(6m)
+  tab = open_town()
+  point_at(tab, clock_of(first_town, 5))
+  tab.pointer_down()
+  tab.store(:local, "district", json.encode(Saved { town: Town {}, seed: 1 }))
+  point_at(tab, clock_of(first_town, 5) + vec2(0.3, 0))
+  tab.pointer_up()
+  expect bells(tab).is_empty() and tab.is_disabled("Undo")
+}
+
+test "a saved town that breaks the rules gives way to the first town" {
+  empty = json.encode(Saved { town: Town {}, seed: 1 })
+  damaged = each(
+    empty[..40],
+    empty.replace(`"exits":[[],`, `"exits":[[5],`),
+    empty.replace(`"ride_limit":30`, `"ride_limit":3`),
+  )
+
+  tab = open_tab("/")
+  tab.store(:local, "district", damaged)
+  tab.reload()
+  expect fleet(tab)[0] == "11"
+}
+
+test "a new town reads back exactly as it was saved" (number: u16) {
+  town = founding.found(number)
+  expect json.decode<Town>(json.encode(town)) == town
+}
+
+test "if the browser can't save the town, the page says so and goes on" {
+  tab = open_tab("/")
+  tab.set_storage_full(true)
+  tab.click("All at eight")
+  expect fleet(tab)[0] == "27" and tab.count(role(:alert)) == 1
+  tab.click("Undo")
+  expect fleet(tab)[0] == "11"
 }
