@@ -225,7 +225,7 @@ pub fn with_homes(town: Town, home: Junction) -> Town {
   }
 
   if obstacle(town, home) is some(refusal) { fail refusal }
-  var built = town
+  var built = copy town
   for lot in 0..lots_per_junction {
     if built.children.any(child => child.home == home and child.lot == lot) { continue }
     built.children.push(Child { home, lot, level: Level.all[built.children.size % Level.all.size] })
