@@ -2,12 +2,8 @@
 import gpu { Buffer }
 import graphics { Blend, Fragment, RenderPass }
 import shading { Quad, Rgb, Rgba, Vec2, mix, rgb, smoothstep, vec2 }
-import ../rules/town { hour, minute }
+import ../rules/hours { day_ends }
 import ./land { Land }
-
-// The part of each day that's shown.
-pub const day_begins = 5 * hour + 30 * minute
-pub const day_ends = 10 * hour
 
 // `time` is the time of day in seconds, and `beat` is the viewer's own seconds, which go on while
 // the morning is paused. `pixel` is a pixel's width on the map. `darkness` falls from 1.0 to 0.0 as

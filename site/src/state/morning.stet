@@ -1,6 +1,6 @@
 // The time of day, which runs through the morning again and again.
+import ../rules/hours { day_ends }
 import ../rules/town { hour, minute }
-import ../scene/stage { day_begins, day_ends }
 import ./chimes
 import ./district
 
@@ -14,14 +14,15 @@ pub var time = F64(7 * hour + 8 * minute)
 pub var is_playing = true
 pub var is_fast = false
 
-pub live whole_minute = @time.to_int_clamped(day_begins, day_ends) / minute * minute
+pub live day_begins = hours.day_begins(district.plan)
+pub live whole_minute = @time.to_int_clamped(@day_begins, day_ends) / minute * minute
 
 pub fn toggle_playing() { @is_playing = not @is_playing }
 
 pub fn toggle_fast() { @is_fast = not @is_fast }
 
 pub fn go_to(time_of_day: Int) {
-  @time = F64(time_of_day.clamp(day_begins, day_ends - minute))
+  @time = F64(time_of_day.clamp(@day_begins, day_ends - minute))
 }
 
 task tick {
@@ -45,7 +46,7 @@ fn advance(seconds: F64) {
   }
 
   @time += seconds
-  if @time >= F64(day_ends) { @time = F64(day_begins) }
+  if @time >= F64(day_ends) { @time = F64(@day_begins) }
 }
 
 // Buses are on the road for a while before and after each run.

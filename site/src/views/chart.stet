@@ -1,18 +1,18 @@
 // The day's schedule: a row for each bus, with a bar for each of its runs.
+import ../rules/hours { day_ends }
 import ../rules/town { clock_text, hour }
-import ../scene/stage { day_begins, day_ends }
 import ../state/district
 import ../state/morning
 import ../state/spotlight
 
 // How far across the chart a time of day is.
 fn percent(time: F64) -> F64 {
-  (time - F64(day_begins)) / F64(day_ends - day_begins) * 100.0
+  (time - F64(morning.day_begins)) / F64(day_ends - morning.day_begins) * 100.0
 }
 
 pub view Chart() {
   <div class="schedule" class.has-spotlight={spotlight.followed is not none}>
-    for hours in day_begins.ceil_div(hour)..day_ends / hour {
+    for hours in morning.day_begins.ceil_div(hour)..day_ends / hour {
       <span class="hour" style.left="{percent(F64(hours * hour))}%">
         {clock_text(hours * hour)}
       </span>

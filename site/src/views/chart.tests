@@ -21,6 +21,7 @@ test "bars and bells stand at their times of day" {
   tab = open_tab("/")
   (chart, bar) = (tab.bounding_box(css(".schedule")), tab.bounding_boxes(css(".run"))[0])
   run = Plan(founding.found(district.first_seed)).runs[0]
+  day_begins = 5 * hour + 30 * 60
   per_second = chart.width / F64(day_ends - day_begins)
   expect (bar.x - chart.x - F64(run.start - day_begins) * per_second).abs() < 1.0
   expect (bar.width - F64(run.route.seconds) * per_second).abs() < 1.0

@@ -1,7 +1,7 @@
 // The morning's clock, under the map.
 import icons { Icon }
+import ../rules/hours { day_ends }
 import ../rules/town { clock_text, minute }
-import ../scene/stage { day_begins, day_ends }
 import ../state/morning
 import ./chart { Chart }
 
@@ -13,7 +13,7 @@ pub view Timeline() {
         type="range"
         aria-label="Time of day"
         aria-valuetext={clock_text(morning.whole_minute)}
-        min={day_begins}
+        min={morning.day_begins}
         max={day_ends}
         step={minute}
         value={morning.whole_minute}
