@@ -37,7 +37,7 @@ constant can't change unnoticed.
 - The driving times are those of the shortest ways along the roads, at 45 seconds a block.
 - Planning always ends, and never panics unless it runs out of memory or stack.
 
-**Of what a parent reads** (commutes.stet, summary.stet, bells.stet and advice.stet):
+**Of what a parent reads** (commutes.stet, summary.stet, bells.stet, advice.stet and hours.stet):
 
 - Each child is given the bus, school, boarding time and arrival of their own seat, and wakes 45
   minutes before boarding. Only a child with no seat is given none.
@@ -47,6 +47,8 @@ constant can't change unnoticed.
   would get if its clocks were turned to them. The spare buses are the eight o'clock fleet less the
   working one, or none if the bells need more than that.
 - The bells that the search suggests never need more buses than the ones that it began with.
+- The hours that the map and the schedule show take in every run. They begin at 5:30, unless a run
+  starts before that.
 
 **Of building** (roads.stet, building.stet and town.stet):
 

@@ -10,11 +10,14 @@ const usual_pace = 50.0
 // While no run is under way there's less to see, so the clock hurries.
 const idle_pace = 450.0
 
-pub var time = F64(7 * hour + 8 * minute)
+var clock = F64(7 * hour + 8 * minute)
 pub var is_playing = true
 pub var is_fast = false
 
 pub live day_begins = hours.day_begins(district.plan)
+
+// A new plan's day may begin later than the time that the clock had got to.
+pub live time = max(@clock, F64(@day_begins))
 pub live whole_minute = @time.to_int_clamped(@day_begins, day_ends) / minute * minute
 
 pub fn toggle_playing() { @is_playing = not @is_playing }
@@ -22,7 +25,7 @@ pub fn toggle_playing() { @is_playing = not @is_playing }
 pub fn toggle_fast() { @is_fast = not @is_fast }
 
 pub fn go_to(time_of_day: Int) {
-  @time = F64(time_of_day.clamp(@day_begins, day_ends - minute))
+  @clock = F64(time_of_day.clamp(@day_begins, day_ends - minute))
 }
 
 task tick {
@@ -45,8 +48,8 @@ fn advance(seconds: F64) {
     if @time < F64(school.bell) <= @time + seconds { chimes.ring(school.level) }
   }
 
-  @time += seconds
-  if @time >= F64(day_ends) { @time = F64(@day_begins) }
+  @clock = @time + seconds
+  if @clock >= F64(day_ends) { @clock = F64(@day_begins) }
 }
 
 // Buses are on the road for a while before and after each run.

@@ -62,4 +62,9 @@ test "a run that has to start before half past five can be watched from its star
   tab = open_with(winding_town(6, 7 * hour))
   tab.type("Time of day", "{5 * hour + 12 * 60}")
   expect tab.texts(css(".time")) == ["5:12"]
+  expect tab.texts(css(".hour")) == ["5:00", "6:00", "7:00", "8:00", "9:00"]
+
+  // With a later bell the day begins at half past five again, and so does the clock.
+  tab.click("All at eight")
+  expect tab.texts(css(".time")) == ["5:30"] and tab.count(css(".hour")) == 4
 }
