@@ -78,6 +78,18 @@ pub fn drag_on_grid(tab: BrowserTab, places: [Vec2]) {
   drag_on_map(tab, places.map(place => first_land.to_map(place)))
 }
 
+// Puts the keyboard's ring on the map. On a new page it's at the junction in column 11 and row 7.
+pub fn take_the_keys(tab: BrowserTab) { tab.press_in(css("canvas"), "enter") }
+
+// Moves that ring by this many thirds of a block.
+pub fn steer(tab: BrowserTab, east: Int, south: Int) {
+  for (steps, back, on) in [(east, "left", "right"), (south, "up", "down")] {
+    key = if steps < 0 { back } else { on }
+    for _ in 0..steps.abs() / 3 { tab.press("shift+{key}") }
+    for _ in 0..steps.abs() % 3 { tab.press(key) }
+  }
+}
+
 pub fn bells(tab: BrowserTab) -> List<Text> { tab.texts(css(".bells .slider b")) }
 
 pub fn seats(tab: BrowserTab) -> Text { tab.texts(css(".seats"))[0] }

@@ -2,7 +2,7 @@ import shading { Vec2, vec2 }
 import test_tabs { BrowserTab, css }
 import ../looking {
   bells, color_on_grid, color_on_map, drag_on_grid, drag_on_map, first_land, first_town, fleet,
-  is_yellow, look_at_time, open_town, pixel_of, point_at, redraw, seats,
+  is_yellow, look_at_time, open_town, pixel_of, point_at, redraw, seats, steer, take_the_keys,
 }
 import ../rules/plan { Plan }
 import ../rules/town { hour, minute }
@@ -220,4 +220,16 @@ test "where a bus can make two runs even at eight, the district owns fewer buses
   expect tab.is_visible("41 spare") and tab.count(css(".pips svg")) == 68
   tab.click("All at eight")
   expect fleet(tab)[0] == "68" and tab.is_visible("0 spare")
+}
+
+test "the hamlet's road can be laid with the keyboard alone" {
+  tab = test_tabs.open_tab("/")
+  tab.press("2")
+  take_the_keys(tab)
+  steer(tab, 30, -18)
+  tab.press("space")
+  steer(tab, 0, 6)
+  steer(tab, -9, 0)
+  tab.press("space")
+  expect seats(tab) == "488 children have a seat."
 }
