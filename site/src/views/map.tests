@@ -4,6 +4,7 @@ import ../looking {
   bells, color_on_grid, color_on_map, drag_on_grid, drag_on_map, first_land, first_town, fleet,
   is_yellow, look_at_time, open_town, pixel_of, point_at, redraw, seats, steer, take_the_keys,
 }
+import ../rules/grid
 import ../rules/plan { Plan }
 import ../rules/town { hour, minute }
 import ../scene/houses
@@ -232,4 +233,59 @@ test "the hamlet's road can be laid with the keyboard alone" {
   steer(tab, -9, 0)
   tab.press("space")
   expect seats(tab) == "488 children have a seat."
+}
+
+// A drag with a tool, between two places that are counted in thirds of a block.
+const drags: List<(Text, (Int, Int), (Int, Int))> = [
+  ("Turn", (24, 17), (25, 18)),
+  ("Turn", (24, 20), (21, 20)),
+  ("Elementary", (21, 21), (18, 21)),
+  ("Middle", (18, 21), (18, 21)),
+  ("High", (18, 21), (18, 24)),
+  ("Erase", (22, 17), (26, 17)),
+  ("Erase", (24, 20), (24, 20)),
+  ("Erase", (31, 20), (31, 22)),
+  ("Road", (30, 21), (30, 12)),
+  ("Homes", (30, 21), (27, 21)),
+]
+
+fn in_thirds(place: (Int, Int)) -> Vec2 { vec2(F32(place.0), F32(place.1)) / 3 }
+
+test "each tool makes just the same town by the keys as by the mouse" {
+  set_time_limit(6m)
+  tab = open_town()
+  var ring = (33, 21)
+  for (label, from, to) in drags {
+    tab.click(label)
+    drag_on_grid(tab, [in_thirds(from), in_thirds(to)])
+    by_mouse = tab.stored(:local, "district")
+    tab.click("Undo")
+    expect tab.stored(:local, "district") != by_mouse
+
+    tab.click(label)
+    take_the_keys(tab)
+    steer(tab, from.0 - ring.0, from.1 - ring.1)
+    tab.press("space")
+    steer(tab, to.0 - from.0, to.1 - from.1)
+    tab.press("space")
+    ring = to
+    expect tab.stored(:local, "district") == by_mouse
+    tab.click("Undo")
+    expect tab.is_disabled("Undo")
+  }
+}
+
+test "the keys can read a child's morning, and follow that child's bus" {
+  set_time_limit(6m)
+  tab = open_town()
+  tab.type("Time of day", "{5 * hour + 30 * minute}")
+  child = first_town.children[100]
+  place = (grid.place_of(child.home) + houses.lot_offset(child.lot)) * 3
+  take_the_keys(tab)
+  steer(tab, place.x.round().to_int_clamped() - 33, place.y.round().to_int_clamped() - 21)
+  expect tab.texts(css(".caption"))
+    == ["This child wakes at 7:36, boards bus 8 at 8:21 and rides 9 min to Dogwood."]
+  tab.press("enter")
+  redraw(tab)
+  expect tab.attribute("Follow bus 8", "aria-pressed") == "true"
 }
