@@ -10,6 +10,8 @@ neighborhood is the color of the sky that its children wake to.
   that's still waiting for its road. Every change is planned at once, and can be undone.
 - **Look closer.** Point at a house to read about its child's morning, press a bus to follow it, or
   scrub through the schedule under the map. Drag and scroll to move about. `?` lists the keys.
+- **With no mouse,** tab to the map, and move its ring with the arrows. Enter presses, and Space holds
+  or lets go.
 
 To run it:
 

@@ -44,7 +44,11 @@ main {
   pointer-events: none;
 }
 
-.caption {
+.ring { position: absolute; translate: -50% -50%; width: 20px; height: 20px; border: 3px solid #fff; border-radius: 50%; box-shadow: 0 0 0 2px var(--night); pointer-events: none; }
+.ring.is-holding { border-color: #ffc520; background: #ffc52060; }
+.map canvas:focus-visible { outline: 2px solid #ffc520; outline-offset: -2px; }
+
+.caption, .key-hint {
   position: absolute;
   inset: auto 4rem 0.5rem 0.6rem;
   width: fit-content;
@@ -55,6 +59,8 @@ main {
   font-size: 0.85rem;
   pointer-events: none;
 }
+.key-hint { display: none; inset: 0.5rem 0.6rem auto; }
+canvas:focus-visible ~ .key-hint { display: block; }
 
 /* The panel */
 .panel { grid-area: panel; overflow-y: auto; padding: 1rem 1.1rem; border-right: 1px solid var(--line); }

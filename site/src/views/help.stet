@@ -52,6 +52,10 @@ pub view Help() {
         "Each neighborhood is the color of the sky that its children wake to. "
         "Point at a house to read about its child's morning, or press a bus to follow it."
       </p>
+      <p>
+        "With no mouse, tab to the map and move its ring with the arrows. "
+        "Enter presses, Space holds or lets go, Escape takes a drag back, and + and - zoom."
+      </p>
       <shortcuts.Sheet commands={commands}/>
       <button class="primary" autofocus on.click={@is_open = false}>"Back to the town"</button>
     </Dialog>

@@ -1,10 +1,13 @@
-// The words on the map. They're ordinary text over the canvas, so that they stay sharp.
+// The words on the map, and the keyboard's ring. They're markup over the canvas, so they stay
+// sharp.
 import shading { Vec2, vec2 }
 import ../rules/grid { place_of }
 import ../rules/town { clock_text }
 import ../scene/land { Land }
 import ../scene/schools { clock_offset, clock_radius }
 import ../state/district
+import ../state/ring
+import ../state/tools
 import ../state/viewport
 
 pub view Labels() {
@@ -21,6 +24,15 @@ pub view Labels() {
     <b class="yellow">"{district.figures.spare_buses()}"</b>
     " spare"
   </Label>
+  if ring.is_shown {
+    (x, y) = viewport.camera.to_pixels(ring.place)
+    <span
+      class="ring"
+      class.is-holding={tools.is_gripping}
+      style.left="{x}px"
+      style.top="{y}px"
+    ></span>
+  }
 }
 
 view Label(at: Vec2, children: view()) {

@@ -13,6 +13,7 @@ import ../scene/spares { Spares }
 import ../scene/targets
 import ../state/district
 import ../state/morning
+import ../state/ring
 import ../state/spotlight
 import ../state/tools
 import ../state/viewport
@@ -83,6 +84,7 @@ fn follow_bus_at(at: Vec2, scenery: Scenery) {
 
 // One finger or the main button uses the tool. Any other drag moves the map.
 fn press(event: PointerEvent) {
+  ring.put_away()
   @pointers.press(event)
   if @pointers.count() == 1 and event.button == 0 {
     tools.press(viewport.camera.to_map(event.x, event.y))
@@ -92,6 +94,7 @@ fn press(event: PointerEvent) {
 }
 
 fn move(event: PointerEvent) {
+  ring.put_away()
   if @pointers.move(event) is some(motion) and not tools.is_gripping { viewport.follow(motion) }
   tools.move_to(viewport.camera.to_map(event.x, event.y))
 }
@@ -104,13 +107,46 @@ fn lift(event: PointerEvent) {
   tools.let_go()
 }
 
+fn press_key(event: KeyEvent) {
+  if event.ctrl or event.alt or event.meta or @pointers.count() > 0 { return }
+  stride = if event.shift { ring.steps_per_block } else { 1 }
+  match event.key {
+    "ArrowLeft" => ring.move_by(-stride, 0)
+    "ArrowRight" => ring.move_by(stride, 0)
+    "ArrowUp" => ring.move_by(0, -stride)
+    "ArrowDown" => ring.move_by(0, stride)
+    "Enter" | " " => if not event.repeat { press_ring(holds_on: event.key == " ") }
+    "Escape" => tools.cancel()
+    else => {
+      viewport.follow(
+        gestures.key(event, viewport.camera.width, viewport.camera.height) else return
+      )
+      if ring.is_shown { viewport.bring_into_view(ring.place) }
+    }
+  }
+
+  event.prevent_default()
+}
+
+// Nothing is pressed until the viewer has seen where the ring is.
+fn press_ring(holds_on: Bool = false) {
+  if not ring.is_shown { return ring.move_by(0, 0) }
+  if tools.is_gripping { return tools.let_go() }
+  tools.press(ring.place)
+  if tools.tool == :hand and not tools.is_gripping { @tap = ring.place }
+  if not holds_on { tools.let_go() }
+}
+
 pub view TownMap() {
   <section class="map" aria-label="Map">
     <canvas
-      role="img"
+      role="application"
+      tabindex="0"
       aria-label="A map of the town, with its homes, schools and buses"
       style.cursor={cursor.shape}
       on.mount={@screen = element}
+      on.keydown={press_key(event)}
+      on.blur={ring.put_away()}
       on.pointerdown={press(event)}
       on.pointermove={move(event)}
       on.pointerup={lift(event)}
@@ -125,6 +161,9 @@ pub view TownMap() {
     if @has_gpu == true {
       <Labels/>
       <Caption/>
+      <p class="key-hint">
+        "Arrows move the ring, faster with Shift. Enter presses, and Space holds or lets go."
+      </p>
       <Buttons
         can_zoom_in={viewport.camera.zoom.scale < camera.closest}
         can_zoom_out={viewport.camera.zoom.scale > 1.0}

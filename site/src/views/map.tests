@@ -289,3 +289,32 @@ test "the keys can read a child's morning, and follow that child's bus" {
   redraw(tab)
   expect tab.attribute("Follow bus 8", "aria-pressed") == "true"
 }
+
+test "Escape takes back a drag by the keys, and leaving the map ends one" {
+  tab = test_tabs.open_tab("/")
+  tab.click("Homes")
+  take_the_keys(tab)
+  steer(tab, -30, 0)
+  expect seats(tab) == first_seats
+  tab.press("space")
+  expect seats(tab) != first_seats
+  tab.press("escape")
+  steer(tab, 0, -3)
+  expect seats(tab) == first_seats and tab.is_disabled("Undo")
+
+  tab.press("space")
+  tab.focus("Help")
+  tab.click("Undo")
+  expect seats(tab) == first_seats and tab.is_disabled("Undo")
+}
+
+test "the keys zoom, and the map then follows the ring to its far corner" {
+  set_time_limit(6m)
+  tab = open_town()
+  take_the_keys(tab)
+  before = tab.bounding_boxes(css(".label"))[0]
+  for _ in 0..4 { tab.press("+") }
+  expect tab.bounding_boxes(css(".label"))[0].x < before.x - 50.0
+  steer(tab, 36, -27)
+  expect tab.bounding_box(css(".ring")).overlaps(tab.bounding_box(css("canvas")))
+}
