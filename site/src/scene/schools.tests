@@ -12,7 +12,7 @@ fn covers(school: Schoolhouse, on_map: Vec2, stage: Stage) -> Bool {
   school.add_clock(under_clock, point - clock_offset, stage).a > 0.5
 }
 
-test "wherever a school can be seen, a press takes hold of that one, however close they stand" {
+test "a press takes hold of a school just where that one can be seen, however close they stand" {
   set_time_limit(2m)
   (east, south) = (each(-1..=1), each(-2..=2))
   if (east, south) == (0, 0) { return }
@@ -25,10 +25,14 @@ test "wherever a school can be seen, a press takes hold of that one, however clo
   for row in -80..50 {
     for column in -40..40 {
       place = targets.site_of(town, 0) + vec2(F32(column), F32(row)) * 0.05
-      in_front = scene.schools.items().last_where(it => covers(it, place, stage)) else continue
-      some(:school(held) | :clock(held)) = targets.at(town, place) else panic("it can be pressed")
-      expect targets.site_of(town, held) == in_front.at
-      seen += 1
+      in_front = scene.schools.items().last_where(it => covers(it, place, stage))
+      held = match targets.at(town, place) {
+        some(:school(number) | :clock(number)) => some(targets.site_of(town, number))
+        else => none
+      }
+
+      expect held == in_front?.at
+      seen += Int(held is not none)
     }
   }
 

@@ -10,9 +10,6 @@ import ./shapes
 
 pub type Target = clock(school: Size) | school(Size) | house(child: Size) | road(Junction, Junction)
 
-// A press this near to a school counts, if it isn't on another.
-const slack: F32 = 0.08
-
 pub fn at(town: Town, on_map: Vec2) -> Target? {
   school_at(town, on_map) else return on_ground(town, on_map)
 }
@@ -27,11 +24,11 @@ fn on_ground(town: Town, on_map: Vec2) -> Target? {
 // Schools are drawn from north to south, so where two overlap, the southern one is in front.
 fn school_at(town: Town, on_map: Vec2) -> Target? {
   drawn = town.schools.map(school => Schoolhouse.of(school, Land.of(town)))
-  ranks = drawn.map(it => (max(min(it.to_clock(on_map), it.to_building(on_map)), 0), -it.at.y))
-  number = try ranks.find(try ranks.min())
-  (to_clock, to_building) = (drawn[number].to_clock(on_map), drawn[number].to_building(on_map))
-  if min(to_clock, to_building) > slack { return none }
-  if to_clock <= max(to_building, 0) { :clock(number) } else { :school(number) }
+  in_front = try drawn
+    .filter(it => min(it.to_clock(on_map), it.to_building(on_map)) < 0)
+    .max_by(it => it.at.y)
+  number = try drawn.find(in_front)
+  if in_front.to_clock(on_map) < 0 { :clock(number) } else { :school(number) }
 }
 
 // Near a junction it's not clear which road is meant, so only a block's middle part counts.
