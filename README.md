@@ -10,8 +10,8 @@ neighborhood is the color of the sky that its children wake to.
   that's still waiting for its road. Every change is planned at once, and can be undone.
 - **Look closer.** Point at a house to read about its child's morning, press a bus to follow it, or
   scrub through the schedule under the map. Drag and scroll to move about. `?` lists the keys.
-- **With no mouse,** tab to the map, and move its ring with the arrows. Enter presses, and Space holds
-  or lets go.
+- **With no mouse,** tab to the map, and move its ring with the arrows. Enter presses, and Space
+  holds or lets go.
 
 To run it:
 
@@ -73,8 +73,10 @@ The proofs stop at the edge of site/src/rules, and take Stet's own library on tr
 - That the page shows those proved values: the panel, the captions, the schedule and the picture,
   and how times are rounded and written. The tests look in the picture for each kind of thing, and
   check each child's house and stop, and that each bus is at each stop on time.
-- That each tool applies the right change to the thing that it's used on, that the search's bells
-  are the ones that get set, Undo, and that a reload keeps the town.
+- That each tool applies the right change to the thing that it's used on, by the pointer or the
+  keys, that the search's bells are the ones that get set, and Undo.
+- That a reload keeps the town. A saved town's roads, bells and ride limit are checked as it's read,
+  but not whether its buildings overlap.
 - That a new town starts with nothing on top of anything else, and with a seat for everyone outside
   its hamlet. Also which junctions are too near the river, and that there are nine school names.
 - That the stack is deep enough for planning, with as many runs as the town has lots. The gate
@@ -89,7 +91,13 @@ Nothing checks how the bells sound, and the page has only been run on Chromium's
 
 - "Limited ride times" and "a seat for every child" can conflict. The seat wins, as above.
 - A bus that has no road from the depot spends the night at its first school.
-- A child wakes 45 minutes before boarding. The shading is the mean for the houses nearby.
+- A child wakes 45 minutes before boarding. The shading is the mean for the houses nearby, and
+  doesn't change before six or after eight.
+- Between bells that need the same buses, the search prefers those nearer 8:30. So it may move the
+  bells even when it saves no bus.
+- A school's clock hides the houses on the corner north of it. They have seats, and a drag of the
+  eraser clears them, but they can't be pointed at.
+- The depot grows with the fleet, and past some 55 buses in a yard, the last bays are out of view.
 - The district owns the buses that eight o'clock would take, and those it doesn't need are spare.
 - Bells are from 7:00 to 9:30, in steps of five minutes. A town can have nine schools.
 - If the roads from a school's site lead to no empty corner, its families move to the nearest one on
@@ -103,7 +111,8 @@ It's all in site/src. **rules/** plans the morning in whole seconds: atlas.stet 
 routes.stet and runs.stet seat the children, and chains.stet, links.stet and fleet.stet share out
 the buses. fleet_proof.stet says why no fleet is smaller, and bells_proof.stet and chains_proof.stet
 why other bells can be judged without planning again. **scene/** draws the map, starting from
-picture.stet. **state/** has what can change, and **views/** has the markup.
+picture.stet. **state/** has what can change, and **views/** has the markup. The saved town's
+layout is recorded in saved/, so run `stet accept` after changing it.
 
 The page uses Stet's look, icons, dialog, toasts, tooltips, shortcuts, undo and gestures, and
 zoomable's rules and buttons. It leaves zoomable's frame, since the map has to be drawn again at each
