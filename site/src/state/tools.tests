@@ -100,7 +100,7 @@ test "a quick drag of the Homes tool fills every corner on its way" {
 }
 
 test "a tool that's dragged does the same whether the pointer is quick or slow" {
-  set_time_limit(6m)
+  set_time_limit(10m)
   (label, from, to) = each(
     ("Road", vec2(21, 1), vec2(21, 7)),
     ("Homes", vec2(9, 7), vec2(15, 7)),

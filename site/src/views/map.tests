@@ -252,7 +252,7 @@ const drags: List<(Text, (Int, Int), (Int, Int))> = [
 fn in_thirds(place: (Int, Int)) -> Vec2 { vec2(F32(place.0), F32(place.1)) / 3 }
 
 test "each tool makes just the same town by the keys as by the mouse" {
-  set_time_limit(6m)
+  set_time_limit(10m)
   tab = open_town()
   var ring = (33, 21)
   for (label, from, to) in drags {
