@@ -130,3 +130,35 @@ test "if the browser can't save the town, the page says so and goes on" {
   tab.click("Undo")
   expect fleet(tab)[0] == "11"
 }
+
+test "Undo and Redo outlast a reload" {
+  set_time_limit(4m)
+  tab = open_tab("/")
+  tab.click("All at eight")
+  at_eight = panel(tab)
+  tab.click("New town")
+  tab.click("New town")
+  tab.reload()
+  tab.click("Undo")
+  tab.click("Undo")
+  expect panel(tab) == at_eight and fleet(tab)[0] == "27" and bells(tab).all(it => it == "8:00")
+
+  tab.reload()
+  tab.click("Undo")
+  expect fleet(tab)[0] == "11" and tab.is_disabled("Undo")
+  tab.click("Redo")
+  expect fleet(tab)[0] == "27"
+}
+
+test "Undo takes back the new town of a tab that has since been closed" {
+  tab = open_tab("/")
+  tab.click("All at eight")
+  at_eight = panel(tab)
+  other = open_tab("/")
+  other.click("New town")
+  other.close()
+  tab.click("Undo")
+  expect panel(tab) == at_eight and fleet(tab)[0] == "27"
+  tab.click("Undo")
+  expect fleet(tab)[0] == "11"
+}
