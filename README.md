@@ -66,6 +66,13 @@ constant can't change unnoticed.
   is placed or moved, or homes are added. Building is refused only if the site is wet or taken, the
   school names have run out, or the families there have nowhere to go.
 
+**Of Undo and Redo** (history.stet):
+
+- A change adds one step, and the latest 200 are kept. Undo and Redo each move one step along them,
+  and lose none.
+- What's offered to the browser is the town with the nearest 20 steps each way. Making that smaller
+  drops the oldest step to undo, or if there's none the farthest to redo, and never the town.
+
 The proofs stop at the edge of site/src/rules, and take Stet's own library on trust.
 
 ### Only tested
@@ -75,7 +82,8 @@ The proofs stop at the edge of site/src/rules, and take Stet's own library on tr
   check each child's house and stop, and that each bus is at each stop on time.
 - That each tool applies the right change to the thing that it's used on, by the pointer or the
   keys, that the search's bells are the ones that get set, and Undo.
-- That a reload keeps the town. A saved town's roads, bells and ride limit are checked as it's read,
+- That a reload keeps the town and its steps, that tabs share them, and that a browser that's short
+  of room keeps as many as fit. A saved town's roads, bells and ride limit are checked as it's read,
   but not whether its buildings overlap.
 - That a new town starts with nothing on top of anything else, and with a seat for everyone outside
   its hamlet. Also which junctions are too near the river, and that there are nine school names.
@@ -102,8 +110,10 @@ Nothing checks how the bells sound, and the page has only been run on Chromium's
 - Bells are from 7:00 to 9:30, in steps of five minutes. A town can have nine schools.
 - If the roads from a school's site lead to no empty corner, its families move to the nearest one on
   any road, or else into a field. They may then be shown as having no seat.
-- The browser keeps one town, which all its tabs share. Undo goes back 200 changes, but not past a
-  reload or another tab's change.
+- The browser keeps one town, with 20 steps of Undo and 20 of Redo, and all its tabs share them. So
+  Undo takes back the latest change, whichever tab made it. A tab can go back 200 changes, until
+  it's reloaded or another tab makes one. A browser has no lock for this, so if two tabs save within
+  a few milliseconds, one's change may be lost.
 
 ## The code
 
@@ -114,7 +124,8 @@ why other bells can be judged without planning again. **scene/** draws the map, 
 picture.stet. **state/** has what can change, and **views/** has the markup. The saved town's
 layout is recorded in saved/, so run `stet accept` after changing it.
 
-The page uses Stet's look, icons, dialog, toasts, tooltips, shortcuts, undo and gestures, and
-zoomable's rules and buttons. It leaves zoomable's frame, since the map has to be drawn again at each
+The page uses Stet's look, icons, dialog, toasts, tooltips, shortcuts and gestures, and zoomable's
+rules and buttons. It leaves undo, whose steps can't be saved.
+It leaves zoomable's frame, since the map has to be drawn again at each
 zoom and a drag usually belongs to a tool. It also leaves data_table, since the bells are a few
 sliders and the schedule is a chart, with nothing to sort or filter.

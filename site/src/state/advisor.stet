@@ -32,6 +32,7 @@ pub action search() {
     await sleep(if has_improved { 220ms } else { 16ms })
 
     // Someone who changes the town meanwhile has taken over.
+    district.catch_up()
     if district.revision != revision { return }
   }
 

@@ -1,9 +1,9 @@
-// The town that's being planned, its plan, and the earlier towns that Undo goes back to. The
-// browser keeps the town from one visit to the next.
+// The town that's being planned, its plan, and the towns that Undo and Redo lead to. The browser
+// keeps the town and its steps from one visit to the next, and its tabs share them.
 import json { Json }
 import storage
-import extra/undo { History }
 import ../rules/founding
+import ../rules/history { History }
 import ../rules/plan { Plan }
 import ../rules/summary { Summary }
 import ../rules/town { Bell, RideMinutes, Town, eight_o_clock }
@@ -11,9 +11,11 @@ import ./tools
 
 pub const first_seed = 1
 
-// `seed` is that of the last new town.
-data Saved { town: Town, seed: Int }
+// `seed` is that of the last new town, and the rest is a History.
+data Saved { town: Town, seed: Int, earlier: List<Town> = [], later: List<Town> = [] }
 Saved is Json
+
+fn Saved.history(self) -> History { History { earlier: @earlier, town: @town, later: @later } }
 
 live saved = storage.slot(
   "district",
@@ -26,15 +28,15 @@ pub var plan = Plan(@saved.value.town)
 // This goes up with each new plan, which is quicker to notice than comparing plans.
 pub var revision = 0
 
-// The town as it was before the drag that's under way, if there is one.
-pub var settled = @saved.value.town
-
-var history = History<Town>.new(max_steps: 200)
+var history = @saved.value.history()
 var seed = @saved.value.seed
 
+// The town as it was before the drag that's under way, if there is one.
+pub live settled = @history.town
+
 pub live figures = Summary.of(@plan)
-pub live can_undo = @history.can_undo()
-pub live can_redo = @history.can_redo()
+pub live can_undo = not @history.earlier.is_empty()
+pub live can_redo = not @history.later.is_empty()
 
 // Plans for this town at once. However many are tried out, `settle` makes them one step to undo.
 pub fn try_out(take town: Town) {
@@ -44,9 +46,11 @@ pub fn try_out(take town: Town) {
 }
 
 pub fn settle() {
-  if @settled == @plan.town { return }
-  @history.record(@settled)
-  keep(@plan.town)
+  if @settled == @plan.town { return catch_up() }
+  town = @plan.town
+  catch_up()
+  @history.record(town)
+  keep()
 }
 
 pub fn change_to(take town: Town) {
@@ -56,30 +60,44 @@ pub fn change_to(take town: Town) {
 
 // Makes this change a part of the last step, so that one Undo takes back both.
 pub fn amend_to(take town: Town) {
-  if town != @settled { keep(town) }
+  if town == @settled { return }
+  @history.town = town
+  keep()
 }
 
 pub fn undo_change() {
   settle()
-  if @history.undo(edit @settled) { keep(@settled) }
+  if not @can_undo { return }
+  @history.undo()
+  keep()
 }
 
 pub fn redo_change() {
   settle()
-  if @history.redo(edit @settled) { keep(@settled) }
+  if not @can_redo { return }
+  @history.redo()
+  keep()
 }
 
-// Every change that's final comes through here.
-fn keep(town: Town) {
-  @settled = town
-  try_out(town)
-  @saved.set(Saved { town, seed: @seed })
+// Every change that's final comes through here. If the browser is short of room, steps are left out
+// until the rest fits.
+fn keep() {
+  try_out(@settled)
+  var kept = @history.to_keep()
+  save(kept)
+  while @saved.has_failed and kept.forget_a_step() { save(kept) }
 }
 
-// Another tab has changed the town. This one's steps would undo that work, so they're forgotten.
+fn save(kept: History) {
+  @saved.set(Saved { town: kept.town, seed: @seed, earlier: kept.earlier, later: kept.later })
+}
+
+// Takes up any change of another tab's that this one hasn't heard of, so as not to save over it.
+pub fn catch_up() { @saved.read_again() }
+
+// Another tab has changed the town.
 fn take_up_saved() {
-  (@settled, @seed) = (@saved.value.town, @saved.value.seed)
-  @history.clear()
+  (@history, @seed) = (@saved.value.history(), @saved.value.seed)
   tools.cancel()
   try_out(@settled)
 }
@@ -99,6 +117,7 @@ pub fn start_all_at_eight() {
 }
 
 pub fn found_another() {
+  catch_up()
   @seed += 1
   change_to(founding.found(@seed))
 }

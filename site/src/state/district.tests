@@ -82,13 +82,14 @@ test "after a reload, New town still gives a town that hasn't been seen" {
   expect panel(tab) != first and panel(tab) != second
 }
 
-test "two tabs show one town, and neither can undo the other's work" {
+test "two tabs show one town, and either can undo the other's work" {
   (one, other) = (open_tab("/"), open_tab("/"))
   one.click("New town")
+  new_town = panel(one)
   other.click("All at eight")
   expect panel(one) == panel(other) and bells(one).all(bell => bell == "8:00")
-  expect one.is_disabled("Undo")
-  other.click("Undo")
+  one.click("Undo")
+  expect panel(one) == new_town
   expect panel(one) == panel(other) and seats(one) != seats(open_tab("/", browser: "phone"))
 }
 
