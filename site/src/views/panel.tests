@@ -1,4 +1,4 @@
-import test_tabs { becomes_true, css, open_tab, wait }
+import test_tabs { BrowserTab, becomes_true, css, open_tab, wait }
 import ../looking { bells, fleet }
 import ../rules/town { hour, minute }
 
@@ -120,4 +120,36 @@ test "however the search is interrupted, Undo takes back that change and then th
   expect bells(tab) == first and tab.is_disabled("Undo")
   tab.click("Redo")
   expect bells(tab) == found
+}
+
+// The bells are in minutes after seven, and each is a step to undo.
+fn open_with_bells(minutes: [Int]) -> BrowserTab {
+  tab = open_tab("/")
+  tab.click("Pause")
+  for number, name in ["Alder", "Birch", "Cedar", "Dogwood", "Elm", "Fir"] {
+    tab.type("{name}'s bell", "{7 * hour + minutes[number] * minute}")
+    tab.press("enter")
+  }
+
+  tab
+}
+
+test "a search that saves no bus leaves the bells and Undo alone, whether or not it's stopped" {
+  set_time_limit(4m)
+  is_stopped = each(false, true)
+  tab = open_with_bells([0, 100, 60, 25, 65, 40])
+  mine: List<Text> = ["7:00", "8:40", "8:00", "7:25", "8:05", "7:40"]
+  always(
+    () => bells(tab) == mine and fleet(tab)[0] == "8",
+    () => {
+      tab.click("Find better bells")
+      wait(500ms)
+      if is_stopped { tab.click("Stop looking") }
+      expect becomes_true(2m, () => tab.is_visible("Find better bells"))
+    },
+  )
+
+  expect tab.is_visible("No bells that it tried need fewer buses.") == not is_stopped
+  tab.click("Undo")
+  expect bells(tab) == mine[..5] + ["8:35"]
 }
