@@ -1,8 +1,7 @@
 // Turns the clocks by itself, slowly enough to watch the fleet shrink.
 import random
 import widgets/toasts
-import ../rules/advice
-import ../rules/town { Town }
+import ../rules/search { Search }
 import ./district
 
 const tries_per_round = 12
@@ -19,11 +18,11 @@ pub action search() {
 
   district.settle()
   buses_before = district.plan.duties.size
-  var idle_rounds = 0, has_a_step = false
+  var progress = Search(district.plan), idle_rounds = 0, has_a_step = false
   while idle_rounds < patience {
-    town = try_a_round()
+    idle_rounds = if progress.try_more(tries_per_round, edit @rng) { 0 } else { idle_rounds + 1 }
+    town = progress.advised().town
     has_improved = town != district.plan.town
-    idle_rounds = if has_improved { 0 } else { idle_rounds + 1 }
 
     // All that one search finds is one step to undo.
     if has_a_step { district.amend_to(town) } else { district.change_to(town) }
@@ -47,12 +46,3 @@ pub action search() {
 }
 
 pub fn stop() { search.stop() }
-
-fn try_a_round() -> Town {
-  var town = district.plan.town
-  for school, bell in advice.improve(district.plan, tries_per_round, edit @rng) {
-    town.schools[school].bell = bell
-  }
-
-  town
-}
