@@ -39,7 +39,7 @@ constant can't change unnoticed.
 - The driving times are those of the shortest ways along the roads, at 45 seconds a block.
 - Planning always ends, and never panics unless it runs out of memory or stack.
 
-**Of what a parent reads** (commutes.stet, summary.stet, bells.stet, advice.stet and hours.stet):
+**Of what a parent reads** (commutes.stet, summary.stet, bells.stet, search.stet and hours.stet):
 
 - Each child is given the bus, school, boarding time and arrival of their own seat, and wakes 45
   minutes before boarding. Only a child with no seat is given none.
@@ -48,7 +48,8 @@ constant can't change unnoticed.
 - The fleet that's quoted for other bells, including eight o'clock, is just the one that the town
   would get if its clocks were turned to them. The spare buses are the eight o'clock fleet less the
   working one, or none if the bells need more than that.
-- The bells that the search suggests never need more buses than the ones that it began with.
+- The search changes nothing but the bells, and suggests other bells only if they need fewer buses
+  than the ones that it began with.
 - The hours that the map and the schedule show take in every run. They begin at 5:30, unless a run
   starts before that.
 
@@ -101,8 +102,8 @@ Nothing checks how the bells sound, and the page has only been run on Chromium's
 - A bus that has no road from the depot spends the night at its first school.
 - A child wakes 45 minutes before boarding. The shading is the mean for the houses nearby, and
   doesn't change before six or after eight.
-- Between bells that need the same buses, the search prefers those nearer 8:30. So it may move the
-  bells even when it saves no bus.
+- The search moves no bell, and makes no step to undo, until it has saved a bus. From then on,
+  between bells that need the same buses, it prefers those nearer 8:30.
 - A school's clock hides the houses on the corner north of it. They have seats, and a drag of the
   eraser clears them, but they can't be pointed at.
 - The depot grows with the fleet, and past some 55 buses in a yard, the last bays are out of view.

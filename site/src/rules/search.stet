@@ -3,7 +3,8 @@ import random { Rng }
 import ./advice
 import ./plan { Plan }
 
-// `first` is the plan that it began with, and `best` has the best bells so far.
+// `first` is the plan that it began with, and `best` has the best bells so far. It goes on from
+// those even while they save no bus, since they may lead to some that do.
 pub type Search { first: Plan, best: Plan }
   claim @best.town.is_retimed(@first.town) and @best.duties.size <= @first.duties.size
 
@@ -30,5 +31,5 @@ pub fn Search.advised(self) -> read Plan {
   claim identical(result, @first) or result.duties.size < @first.duties.size
   claim if @best.duties.size < @first.duties.size { identical(result, @best) }
 
-  @best
+  if @best.duties.size < @first.duties.size { @best } else { @first }
 }

@@ -64,7 +64,7 @@ test "the search for better bells saves buses, and is one step to undo" {
   tab.click("Find better bells")
   expect becomes_true(2m, () => tab.is_visible("Find better bells"))
   buses = fleet(tab)[0].to_int() else panic("the fleet is a number")
-  expect buses <= 9 and tab.is_visible("These bells need {11 - buses} fewer buses.")
+  expect buses == 8 and tab.is_visible("These bells need 3 fewer buses.")
   tab.click("Undo")
   expect fleet(tab)[0] == "11" and tab.is_disabled("Undo")
 }
