@@ -318,3 +318,20 @@ test "the keys zoom, and the map then follows the ring to its far corner" {
   steer(tab, 36, -27)
   expect tab.bounding_box(css(".ring")).overlaps(tab.bounding_box(css("canvas")))
 }
+
+test "at a tight ride limit, the panel and the caption say who lives too far away for it" {
+  set_time_limit(6m)
+  tab = open_town()
+  house = first_land.to_map(vec2(3, 1) + houses.lot_offset(3))
+  tab.type("Ride limit", "10")
+  point_at(tab, house)
+  expect fleet(tab)[0] == "26" and tab.texts(css(".figures dd"))[2] == "18 min"
+  expect tab.is_visible("41 live too far away for the ride limit.")
+  morning = "This child wakes at 6:52, boards bus 18 at 7:37 and rides 18 min to Cedar."
+  expect tab.texts(css(".caption")) == ["{morning} Even the direct drive takes 14 min."]
+
+  tab.type("Ride limit", "15")
+  point_at(tab, house)
+  expect not tab.has_text(css(".panel"), "too far")
+  expect tab.texts(css(".caption"))[0].ends_with("min to Cedar.")
+}
