@@ -7,8 +7,9 @@ import ./town { minute }
 // A child wakes this long before the bus pulls away.
 pub const getting_ready = 45 * minute
 
-// `boards` and `arrives` are times of day.
-pub data Commute { school: Size, bus: Size, boards: Int, arrives: Int }
+// `boards` and `arrives` are times of day. Only a child who rides longer than the limit has a
+// `long_drive`, which is the seconds that even the direct drive takes.
+pub data Commute { school: Size, bus: Size, boards: Int, arrives: Int, long_drive: Int? }
 
 pub fn Commute.wakes(self) -> Int {
   claim result == @boards - 45 * 60
@@ -22,15 +23,21 @@ pub fn Commute.ride(self) -> Int { @arrives - @boards }
 // that run's. A child has one seat and a run has one bus, so only one commute can be true.
 pub spec fn is_true_of(commute: Commute, child: Int, plan: Plan) -> Bool {
   plan.duties.get(commute.bus) is some(duty) and any number in duty {
-    plan.runs.get(number) is some(run) and is_ridden_on(commute, child, run)
+    plan.runs.get(number) is some(run) and is_ridden_on(commute, child, run, plan)
   }
 }
 
-spec fn is_ridden_on(commute: Commute, child: Int, run: Run) -> Bool {
+spec fn is_ridden_on(commute: Commute, child: Int, run: Run, plan: Plan) -> Bool {
   commute.school == run.school
     and commute.arrives == run.start + run.route.seconds
     and any pickup in run.route.pickups {
-      pickup.rider.child == child and commute.boards == run.start + pickup.at
+      pickup.rider.child == child
+        and commute.boards == run.start + pickup.at
+        and if commute.arrives - commute.boards > plan.town.ride_limit * 60 {
+          commute.long_drive == plan.atlas.drive(pickup.rider.home, run.site)
+        } else {
+          commute.long_drive is none
+        }
     }
 }
 
@@ -59,7 +66,13 @@ pub fn of(plan: Plan) -> List<Commute?> {
       run = plan.runs[number]
       for pickup in run.route.pickups {
         (boards, arrives) = (run.start + pickup.at, run.arrival())
-        commutes[pickup.rider.child] = Commute { school: run.school, bus, boards, arrives }
+        commutes[pickup.rider.child] = Commute {
+          school: run.school,
+          bus,
+          boards,
+          arrives,
+          long_drive: none,
+        }
       }
     }
   }
@@ -87,4 +100,19 @@ pub proof fn a_morning_is_in_order(plan: Plan, child: Size, commute: Commute) {
     and commute.arrives <= school.bell - 5 * 60
     and plan.town.children.get(child) is some(rider)
     and rider.level == school.level
+}
+
+// No ride is over the limit without a reason, and the reason is true: even the direct drive from
+// that child's home to that school is over it.
+pub proof fn a_long_ride_is_explained(plan: Plan, child: Size, commute: Commute) {
+  require is_true_of(commute, child, plan)
+
+  spec limit = plan.town.ride_limit * 60
+  claim (commute.long_drive is not none) == (commute.arrives - commute.boards > limit)
+  claim if commute.long_drive is some(direct) {
+    direct > limit
+      and plan.town.children.get(child) is some(rider)
+      and plan.town.schools.get(commute.school) is some(school)
+      and plan.atlas.drive(rider.home, school.site) == direct
+  }
 }

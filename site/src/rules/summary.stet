@@ -9,6 +9,7 @@ pub data Summary {
   buses_at_eight: Size,
   seated: Size,
   stranded: Size,
+  too_far: Size,
   earliest_waking: Int?,
   middle_waking: Int?,
   longest_ride: Int?,
@@ -27,6 +28,8 @@ pub fn Summary.of(plan: Plan) -> Summary {
 
   claim result.seated == told.count(item => item is not none)
   claim result.stranded == told.count(item => item is none)
+  claim result.too_far
+    == told.filter_map(item => item).count(commute => commute.long_drive is not none)
   claim result.earliest_waking == alarms.min() and result.longest_ride == rides.max()
   claim if result.middle_waking is some(time) { is_middle(time, alarms) } else { alarms.is_empty() }
 
@@ -39,6 +42,7 @@ pub fn Summary.of(plan: Plan) -> Summary {
     buses_at_eight: bells.buses_at_eight(plan),
     seated: seated.size,
     stranded: plan.town.children.size - seated.size,
+    too_far: seated.count(commute => commute.long_drive is not none),
     earliest_waking: wakings.first(),
     middle_waking: wakings.get(wakings.size / 2),
     longest_ride: seated.map(commute => commute.ride()).max(),

@@ -10,6 +10,7 @@ test "a summary counts the children with seats apart from those with none" {
     buses_at_eight: 2,
     seated: 3,
     stranded: 1,
+    too_far: 0,
     earliest_waking: 7 * hour + 7 * minute,
     middle_waking: 8 * hour + 6 * minute + 3,
     longest_ride: 5 * 45 + 12,
