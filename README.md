@@ -43,8 +43,10 @@ constant can't change unnoticed.
 
 - Each child is given the bus, school, boarding time and arrival of their own seat, and wakes 45
   minutes before boarding. Only a child with no seat is given none.
-- The panel's figures are the plan's: its buses, the children with and without seats, the first
-  alarm, the time by which over half are up, and the longest ride.
+- A child is said to live too far away just if their ride is over the limit. The direct drive that's
+  quoted is the one from their home to their school, and it's over the limit too.
+- The panel's figures are the plan's: its buses, the children with and without seats, those who live
+  too far away, the first alarm, the time by which over half are up, and the longest ride.
 - The fleet that's quoted for other bells, including eight o'clock, is just the one that the town
   would get if its clocks were turned to them. The spare buses are the eight o'clock fleet less the
   working one, or none if the bells need more than that.
@@ -98,7 +100,9 @@ Nothing checks how the bells sound, and the page has only been run on Chromium's
 
 ## What the brief left open
 
-- "Limited ride times" and "a seat for every child" can conflict. The seat wins, as above.
+- "Limited ride times" and "a seat for every child" can conflict. The seat wins, as above. The panel
+  counts the children who are over the limit, and their houses are in white diamonds. A house with
+  no road is in a red ring.
 - A bus that has no road from the depot spends the night at its first school.
 - A child wakes 45 minutes before boarding. The shading is the mean for the houses nearby, and
   doesn't change before six or after eight.

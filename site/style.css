@@ -79,7 +79,8 @@ canvas:focus-visible ~ .key-hint { display: block; }
 .waking { display: flex; justify-content: space-between; margin: 0.5rem 0; padding: 0 0.5rem; border-radius: 0.3rem; font-size: 0.75rem; font-weight: 600; }
 .waking :nth-child(2) { margin-right: 2.2rem; }
 .waking :last-child { color: var(--night); }
-.seats { font-size: 0.8rem; }
+.seats, .too-far { font-size: 0.8rem; }
+.too-far::before { content: ""; display: inline-block; width: 0.6em; height: 0.6em; margin: 0 0.6em 0 0.15em; border: 1.5px solid #fff; rotate: 45deg; }
 .slider { display: grid; grid-template-columns: 6.4rem 1fr 3.2rem; align-items: center; gap: 0.4rem; min-height: 2.1rem; }
 .slider span { color: var(--foreground); line-height: 1.1; }
 .slider small { display: block; color: var(--muted-foreground); font-size: 0.7rem; }

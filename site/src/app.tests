@@ -45,6 +45,21 @@ test "a roof has the color of its child's school, and a house with no road is ri
   expect is_red(color_on_house(tab, first_town.children.size - 1, vec2(0, 0.195)))
 }
 
+test "a house that's too far for the ride limit is in a white diamond, and has no red ring" {
+  set_time_limit(6m)
+  tab = open_town()
+  tab.type("Ride limit", "10")
+  look_at_time(tab, 9 * hour)
+  house = first_land.to_map(vec2(3, 1) + houses.lot_offset(3))
+  sides = [vec2(-1, -1), vec2(1, -1), vec2(-1, 1), vec2(1, 1)].map(it => house + it * 0.135)
+  marked = sides.map(at => color_on_map(tab, at))
+  expect marked.all(color => min(color.r, min(color.g, color.b)) > 190 and not is_red(color))
+
+  tab.type("Ride limit", "15")
+  redraw(tab)
+  expect sides.all(at => color_on_map(tab, at).b < 170)
+}
+
 test "a window is lit only from when its child wakes until they leave" {
   set_time_limit(6m)
   tab = open_town()

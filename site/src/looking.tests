@@ -1,8 +1,9 @@
 // Helpers for tests that open the page and look at its map.
+import json
 import shading { Vec2, vec2 }
-import test_tabs { BrowserTab, TestColor, css, open_blank_tab, wait }
+import test_tabs { BrowserTab, TestColor, css, open_blank_tab, open_tab, wait }
 import ./rules/founding
-import ./rules/town { minute }
+import ./rules/town { Town, minute }
 import ./scene/camera { Camera }
 import ./scene/land { Land }
 import ./state/district { first_seed }
@@ -19,6 +20,13 @@ pub fn open_town() -> BrowserTab {
   tab.visit("/")
   wait(100ms)
   tab.click("Pause")
+  tab
+}
+
+pub fn open_with(town: Town) -> BrowserTab {
+  tab = open_tab("/")
+  tab.click("Pause")
+  tab.store(:local, "district", json.object().put("town", town).put("seed", 1).finish())
   tab
 }
 

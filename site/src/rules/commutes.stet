@@ -66,12 +66,14 @@ pub fn of(plan: Plan) -> List<Commute?> {
       run = plan.runs[number]
       for pickup in run.route.pickups {
         (boards, arrives) = (run.start + pickup.at, run.arrival())
+        is_over = arrives - boards > plan.town.ride_limit * minute
+        long_drive = if is_over { plan.atlas.drive(pickup.rider.home, run.site) } else { none }
         commutes[pickup.rider.child] = Commute {
           school: run.school,
           bus,
           boards,
           arrives,
-          long_drive: none,
+          long_drive,
         }
       }
     }

@@ -1,6 +1,8 @@
 // The children's houses. A window lights up when its child wakes, and goes dark when they leave.
 import graphics { Fragment }
-import shading { Quad, Rgb, Rgba, Vec2, exp, random, rgb, rgba, sin, smoothstep, transparent, vec2 }
+import shading {
+  Quad, Rgb, Rgba, Vec2, exp, random, rgb, rgba, sin, smoothstep, transparent, vec2, white,
+}
 import ../rules/commutes { Commute }
 import ../rules/grid { place_of }
 import ../rules/town { Child, Lot }
@@ -19,8 +21,16 @@ pub const walk_seconds: F32 = 300
 const shade_radius: F32 = 1.25
 
 // `wakes` and `leaves` are times of day. They mean nothing if the child `is_stranded`, with no road
-// to school.
-pub data House { at: Vec2, roof: Rgb, build: F32, wakes: F32, leaves: F32, is_stranded: Bool }
+// to school. One who `is_too_far` rides for longer than the limit.
+pub data House {
+  at: Vec2,
+  roof: Rgb,
+  build: F32,
+  wakes: F32,
+  leaves: F32,
+  is_stranded: Bool,
+  is_too_far: Bool,
+}
 
 // From a junction to the middle of one of its lots.
 pub fn lot_offset(lot: Lot) -> Vec2 { vec2(F32(lot % 2) * 0.6 - 0.3, F32(lot / 2) * 0.6 - 0.3) }
@@ -41,6 +51,7 @@ pub fn all(children: [Child], commutes: [Commute?], land: Land) -> List<House> {
       wakes: F32(commute?.wakes() else 0),
       leaves: F32(commute?.boards else 0) - walk_seconds,
       is_stranded: commute is none,
+      is_too_far: commute?.long_drive is not none,
     })
   }
 
@@ -54,16 +65,25 @@ fn House.lit(self, stage: Stage) -> F32 {
 }
 
 pub House is Figure {
-  fn quad(self, stage: Stage) -> Quad { Quad.square(@at, 0.25) }
+  fn quad(self, stage: Stage) -> Quad {
+    Quad.square(@at, if @is_too_far { 0.36 } else { 0.25 })
+  }
 
   fn color_at(self, pixel: Fragment, stage: Stage) -> Rgba {
     point = pixel.position_2d() - @at
     building = @building_at(point, stage)
+    if @is_too_far { return add_diamond(building, point, stage) }
     if not @is_stranded { return building }
 
     ring = (point.length() - 0.195 - sin(stage.beat * 4) * 0.012).abs() - 0.017
     stage.paint(building, alarm_red, ring)
   }
+}
+
+// It has a dark edge, so that it shows on the palest land too.
+fn add_diamond(under: Rgba, point: Vec2, stage: Stage) -> Rgba {
+  line = (point.x.abs() + point.y.abs() - 0.27).abs() * 0.7 - 0.022
+  stage.paint(stage.paint(under, rgb(0.01, 0.01, 0.03), line - 0.016), white, line)
 }
 
 fn House.building_at(self, point: Vec2, stage: Stage) -> Rgba {

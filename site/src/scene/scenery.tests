@@ -1,4 +1,5 @@
 import ../rules/founding
+import ../rules/town { Town }
 
 // The picture tests look at one house and one child. These cover the rest.
 const sample_town = founding.found(1)
@@ -30,5 +31,17 @@ test "each child with a seat waits at their own corner, and gets off at their ow
       expect (scene.land.to_grid(child.stop) - place_of(pickup.rider.home)).length() < 0.25
       expect (scene.land.to_grid(child.school) - place_of(run.site)).length() < 0.01
     }
+  }
+}
+
+test "a house is marked as too far just if its child rides for longer than the limit" {
+  limit = each(10, 15, 30)
+  plan = Plan(Town { ..founding.found(each(1..=3)), ride_limit: limit })
+  scene = Scenery(plan)
+  homes = scene.houses.items()
+  for number, told in commutes.of(plan) {
+    at = houses.place_of_home(plan.town.children[number], scene.land)
+    house = homes.first_where(it => it.at == at) else panic("each child has a house")
+    expect house.is_too_far == (told is some(commute) and commute.ride() > limit * 60)
   }
 }

@@ -22,7 +22,9 @@ fn child_story(child: Size) -> Text {
     else return "No road leads from here to any {town.children[child].level.name} school."
   (wakes, boards) = (clock_text(commute.wakes()), clock_text(commute.boards))
   ride = "rides {commute.ride().ceil_div(minute)} min to {town.schools[commute.school].name}"
-  "This child wakes at {wakes}, boards bus {commute.bus + 1} at {boards} and {ride}."
+  story = "This child wakes at {wakes}, boards bus {commute.bus + 1} at {boards} and {ride}."
+  direct = commute.long_drive else return story
+  "{story} Even the direct drive takes {direct.ceil_div(minute)} min."
 }
 
 fn bus_story(bus: Size) -> Text {

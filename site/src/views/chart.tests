@@ -1,9 +1,8 @@
-import json
-import test_tabs { BrowserTab, css, open_tab }
+import test_tabs { css, open_tab }
+import ../looking { open_with }
 import ../rules/founding
 import ../rules/plan { Plan }
 import ../rules/samples { winding_town }
-import ../rules/town { Town }
 
 with test_tabs
 
@@ -48,13 +47,6 @@ test "a bus that's followed is let go when the plan no longer has it" {
   expect tab.count(css(".duty[aria-pressed=true]")) == 1
   tab.click("Undo")
   expect tab.count(css(".duty[aria-pressed=true]")) == 0 and tab.count(css(".has-spotlight")) == 0
-}
-
-fn open_with(town: Town) -> BrowserTab {
-  tab = open_tab("/")
-  tab.click("Pause")
-  tab.store(:local, "district", json.object().put("town", town).put("seed", 1).finish())
-  tab
 }
 
 test "a run that has to start before half past five can be watched from its start" {

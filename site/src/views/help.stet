@@ -53,6 +53,10 @@ pub view Help() {
         "Point at a house to read about its child's morning, or press a bus to follow it."
       </p>
       <p>
+        "A house in a red ring has no road to school. "
+        "One in a white diamond is too far away for the ride limit, and its child gets a seat anyway."
+      </p>
+      <p>
         "With no mouse, tab to the map and move its ring with the arrows. "
         "Enter presses, Space holds or lets go, Escape takes a drag back, and + and - zoom."
       </p>

@@ -65,6 +65,11 @@ view Children() {
         </span>
       }
     </p>
+    if figures.too_far > 0 {
+      <p class="too-far">
+        "{figures.too_far.with_noun("lives", "live")} too far away for the ride limit."
+      </p>
+    }
   </section>
 }
 

@@ -1,6 +1,7 @@
 import test_tabs { BrowserTab, becomes_true, css, open_tab, wait }
-import ../looking { bells, fleet }
-import ../rules/town { hour, minute }
+import ../looking { bells, fleet, open_with }
+import ../rules/samples { winding_town }
+import ../rules/town { Child, Town, hour, minute }
 
 with test_tabs
 
@@ -40,6 +41,16 @@ test "a ride that's over the limit because of a long drive is shown, and is roun
 
   // It takes 17 minutes 30 seconds.
   expect tab.texts(css(".figures dd"))[2] == "18 min"
+}
+
+test "a child whose ride takes just the limit isn't over it, and one who's a block farther is" {
+  // Twenty blocks take 15 minutes.
+  town = Town { ..winding_town(0, 8 * hour), ride_limit: 15 }
+  at_limit = open_with(Town { ..town, children: [Child { home: 20, lot: 0, level: :high }] })
+  expect at_limit.texts(css(".figures dd"))[2] == "15 min"
+  expect not at_limit.has_text(css(".panel"), "too far")
+  over = open_with(Town { ..town, children: [Child { home: 21, lot: 0, level: :high }] })
+  expect over.is_visible("1 lives too far away for the ride limit.")
 }
 
 test "a slider moves only its own bell, and each slide is a step to undo" {
