@@ -164,3 +164,14 @@ test "a search that saves no bus leaves the bells and Undo alone, whether or not
   tab.click("Undo")
   expect bells(tab) == mine[..5] + ["8:35"]
 }
+
+test "the Ride limit slider stays put as it's dragged" {
+  set_time_limit(4m)
+  tab = open_tab("/")
+  tab.resize(1300, 800)
+  at_thirty = tab.bounding_box("Ride limit")
+  for limit in [15, 10] {
+    tab.type("Ride limit", "{limit}")
+    expect tab.bounding_box("Ride limit") == at_thirty
+  }
+}
