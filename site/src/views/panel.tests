@@ -1,5 +1,6 @@
 import test_tabs { BrowserTab, becomes_true, css, open_tab, wait }
-import ../looking { bells, fleet, open_with }
+import ../looking { bells, first_town, fleet, open_with }
+import ../rules/grid { columns }
 import ../rules/samples { winding_town }
 import ../rules/town { Child, Town, hour, minute }
 
@@ -174,4 +175,35 @@ test "the Ride limit slider stays put as it's dragged" {
     tab.type("Ride limit", "{limit}")
     expect tab.bounding_box("Ride limit") == at_thirty
   }
+}
+
+// Every lot along a winding road has a child, so a tight limit takes hundreds of buses.
+fn crowded_town() -> Town {
+  var town = winding_town(12, 8 * hour)
+  town.children =
+    List.filled_by(4 * 12 * columns, n => Child { home: 1 + n / 4, lot: n % 4, level: :high })
+  town
+}
+
+fn slider_tops(tab: BrowserTab) -> List<F64> {
+  top = tab.bounding_box(css("h1")).y
+  tab.bounding_boxes(css(".panel input")).map(box => box.y - top)
+}
+
+test "no slider moves with the fleet or those over the limit, and every little bus is in view" {
+  set_time_limit(8m)
+  (width, height) = each((1300, 800), (320, 640))
+  tab = open_with(each(first_town, winding_town(0, 8 * hour), crowded_town()))
+  tab.resize(width, height)
+  before = slider_tops(tab)
+  for limit in [10, 15, 45] {
+    tab.type("Ride limit", "{limit}")
+    expect slider_tops(tab) == before
+    (pips, last) = (tab.bounding_box(css(".pips")), tab.bounding_box(css(".pips :last-child")))
+    expect last.height > 1.0 and last.y + last.height <= pips.y + pips.height + 0.5
+    expect not tab.overflows_horizontally(css(".panel"))
+  }
+
+  tab.click("All at eight")
+  expect slider_tops(tab) == before
 }
