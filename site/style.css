@@ -68,11 +68,11 @@ canvas:focus-visible ~ .key-hint { display: block; }
 .panel section, .ride-limit { margin-top: 0.8rem; padding-top: 0.8rem; border-top: 1px solid var(--line); }
 .panel p { margin: 0; }
 .motto { font-size: 0.85rem; line-height: 1.3; }
-.fleet p { display: flex; align-items: center; gap: 0.7rem; }
+.fleet p { display: flex; align-items: center; gap: 0.7rem; white-space: nowrap; }
 .fleet strong { font-size: 3.2rem; line-height: 1; font-variant-numeric: tabular-nums; }
 .fleet b { display: block; font-size: 1.1rem; }
-.pips { display: flex; flex-wrap: wrap; gap: 3px; margin-top: 0.5rem; color: #4a5170; }
-.pips svg { width: 18px; height: 18px; }
+.pips { display: grid; grid-template: repeat(var(--rows), minmax(0, 1fr)) / repeat(calc(7 * var(--rows)), minmax(0, 1fr)); max-width: 21rem; height: 42px; margin-top: 0.5rem; color: #4a5170; }
+.pips svg { width: 86%; height: 86%; }
 .figures { display: flex; justify-content: space-between; margin: 0; }
 .figures dt { color: var(--muted-foreground); font-size: 0.8rem; }
 .figures dd { margin: 0; font-size: 1.25rem; font-weight: 650; font-variant-numeric: tabular-nums; }
@@ -80,7 +80,10 @@ canvas:focus-visible ~ .key-hint { display: block; }
 .waking :nth-child(2) { margin-right: 2.2rem; }
 .waking :last-child { color: var(--night); }
 .seats, .too-far { font-size: 0.8rem; }
-.too-far::before { content: ""; display: inline-block; width: 0.6em; height: 0.6em; margin: 0 0.6em 0 0.15em; border: 1.5px solid #fff; rotate: 45deg; }
+
+/* This line keeps its room while it's empty, so that the sliders stay put. */
+.too-far { height: 1.2rem; white-space: nowrap; }
+.too-far span::before { content: ""; display: inline-block; width: 0.6em; height: 0.6em; margin: 0 0.6em 0 0.15em; border: 1.5px solid #fff; rotate: 45deg; }
 .slider { display: grid; grid-template-columns: 6.4rem 1fr 3.2rem; align-items: center; gap: 0.4rem; min-height: 2.1rem; }
 .slider span { color: var(--foreground); line-height: 1.1; }
 .slider small { display: block; color: var(--muted-foreground); font-size: 0.7rem; }

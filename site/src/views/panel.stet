@@ -19,6 +19,7 @@ pub view Panel() {
 
 view Fleet() {
   figures = district.figures
+  owned = figures.buses + figures.spare_buses()
 
   <section class="fleet" aria-label="Fleet">
     <p role="status">
@@ -30,12 +31,20 @@ view Fleet() {
         <small class="muted">"{figures.buses_at_eight} if every school starts at eight"</small>
       </span>
     </p>
-    <div class="pips" aria-hidden="true">
-      for bus in 0..figures.buses + figures.spare_buses() {
+    <div class="pips" aria-hidden="true" style.--rows="{pip_rows(owned)}">
+      for bus in 0..owned {
         <Icon name={icons.bus_front} class.yellow={bus < figures.buses}/>
       }
     </div>
   </section>
+}
+
+// The little buses shrink to fit a box that's seven times as wide as it's high, so that the sliders
+// below them stay put.
+fn pip_rows(count: Size) -> Size {
+  var rows = 2
+  while 7 * rows * rows < count { rows += 1 }
+  rows
 }
 
 view Children() {
@@ -65,11 +74,11 @@ view Children() {
         </span>
       }
     </p>
-    if figures.too_far > 0 {
-      <p class="too-far">
-        "{figures.too_far.with_noun("lives", "live")} too far away for the ride limit."
-      </p>
-    }
+    <p class="too-far">
+      if figures.too_far > 0 {
+        <span>"{figures.too_far.with_noun("lives", "live")} too far away for the ride limit."</span>
+      }
+    </p>
   </section>
 }
 

@@ -199,7 +199,7 @@ test "no slider moves with the fleet or those over the limit, and every little b
   for limit in [10, 15, 45] {
     tab.type("Ride limit", "{limit}")
     expect slider_tops(tab) == before
-    (pips, last) = (tab.bounding_box(css(".pips")), tab.bounding_box(css(".pips :last-child")))
+    (pips, last) = (tab.bounding_box(css(".pips")), tab.bounding_box(css(".pips > :last-child")))
     expect last.height > 1.0 and last.y + last.height <= pips.y + pips.height + 0.5
     expect not tab.overflows_horizontally(css(".panel"))
   }
