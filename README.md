@@ -9,7 +9,8 @@ neighborhood is the color of the sky that its children wake to.
 - **Build.** Place and move schools, lay and erase roads, and add homes. Each new town has a hamlet
   that's still waiting for its road. Every change is planned at once, and can be undone.
 - **Look closer.** Point at a house to read about its child's morning, press a bus to follow it, or
-  scrub through the schedule under the map. Drag and scroll to move about. `?` lists the keys.
+  scrub through the schedule under the map. The Look tool shows the houses behind the schools. Drag
+  and scroll to move about. `?` lists the keys.
 - **With no mouse,** tab to the map, and move its ring with the arrows. Enter presses, and Space
   holds or lets go.
 
@@ -108,8 +109,8 @@ Nothing checks how the bells sound, and the page has only been run on Chromium's
   doesn't change before six or after eight.
 - The search moves no bell, and makes no step to undo, until it has saved a bus. From then on,
   between bells that need the same buses, it prefers those nearer 8:30.
-- A school's clock hides the houses on the corner north of it. They have seats, and a drag of the
-  eraser clears them, but they can't be pointed at.
+- A school's clock hides the houses on the corner north of it, and a press there turns the clock.
+  With Look in hand, the schools fade and their names go, so those houses can be seen and read.
 - The depot grows with the fleet, and past some 55 buses in a yard, the last bays are out of view.
 - The district owns the buses that eight o'clock would take, and those it doesn't need are spare.
 - Bells are from 7:00 to 9:30, in steps of five minutes. A town can have nine schools.

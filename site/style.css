@@ -114,7 +114,7 @@ canvas:focus-visible ~ .key-hint { display: block; }
 .help .shortcuts { display: grid; grid-template-columns: 1fr 1fr; gap: 0 2rem; margin-bottom: 1rem; }
 
 /* Short of room, the tools show only their icons. */
-@media (max-width: 78rem) {
+@media (max-width: 79.5rem) {
   .toolbar button span { display: none; }
 }
 

@@ -24,12 +24,14 @@ pub data Shot {
   buses: List<Bus>,
   marks: List<Mark>,
   spotlit_bus: Size?,
+  sees_through_schools: Bool,
 }
 
 pub fn draw(canvas: HTMLCanvasElement, scenery: Scenery, shot: Shot) {
   var frame = Frame(canvas)
   var stage = Stage(scenery.land, shot.time, shot.beat, shot.view.size.y / F32(frame.height))
   stage.spotlit_bus = shot.spotlit_bus.map(bus => u32(bus))
+  if shot.sees_through_schools { stage.school_opacity = 0.25 }
   buses = Buffer.of(shot.buses)
 
   // The shade and the lights are soft, so they can be drawn small.
@@ -97,7 +99,10 @@ fn ground_at(pixel: Fragment, scenery: Scenery, layers: Layers, stage: Stage) ->
   trails.add_to(color + glow * 0.25, pixel.sample(layers.trails, pixel.uv), stage)
 }
 
+// Faded schools go under everything else, so that the houses there are as clear as any.
 fn draw_town(edit pass: RenderPass, scenery: Scenery, buses: Buffer<Bus>, stage: Stage) {
+  are_schools_faded = stage.school_opacity < 1
+  if are_schools_faded { stage.draw(edit pass, scenery.schools) }
   stage.draw(edit pass, scenery.shadows, blend: :multiply)
   stage.draw(edit pass, scenery.trees)
   stage.draw(edit pass, scenery.houses)
@@ -105,5 +110,5 @@ fn draw_town(edit pass: RenderPass, scenery: Scenery, buses: Buffer<Bus>, stage:
   stage.draw(edit pass, buses)
   stage.draw(edit pass, scenery.children)
   stage.draw(edit pass, scenery.peals)
-  stage.draw(edit pass, scenery.schools)
+  if not are_schools_faded { stage.draw(edit pass, scenery.schools) }
 }

@@ -44,7 +44,7 @@ pub Schoolhouse is Figure {
   fn color_at(self, pixel: Fragment, stage: Stage) -> Rgba {
     point = pixel.position_2d() - @at
     under_clock = @add_bell(@building_at(point, stage), point - clock_offset, stage)
-    @add_clock(under_clock, point - clock_offset, stage)
+    @add_clock(under_clock, point - clock_offset, stage) * stage.school_opacity
   }
 }
 

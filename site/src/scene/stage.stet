@@ -17,6 +17,7 @@ pub data Stage {
   darkness: F32,
   shadow: Vec2,
   spotlit_bus: u32? = none,
+  school_opacity: F32 = 1,
 }
 
 const night = rgb(0.05, 0.085, 0.3)

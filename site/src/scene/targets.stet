@@ -15,7 +15,7 @@ pub fn at(town: Town, on_map: Vec2) -> Target? {
 }
 
 // The house or the road at this place, even if a school hides it.
-fn on_ground(town: Town, on_map: Vec2) -> Target? {
+pub fn on_ground(town: Town, on_map: Vec2) -> Target? {
   land = Land.of(town)
   house = town.children.find_where(child => (place_of_home(child, land) - on_map).length() < 0.17)
   if house is some(child) { :house(child) } else { road_at(town, land.to_grid(on_map)) }

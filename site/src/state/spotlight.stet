@@ -7,8 +7,8 @@ var chosen: Size? = none
 
 pub live mornings = commutes.of(district.plan)
 
-pub live child: Size? = match (tools.tool, tools.target) {
-  (:hand, some(:house(number))) if not tools.is_gripping => number
+pub live child: Size? = match tools.target {
+  some(:house(number)) if tools.tool.is_for_reading() and not tools.is_gripping => number
   else => none
 }
 

@@ -16,9 +16,13 @@ pub table Tool | label: Str   | key: Str | hint: Str {
   middle       | "Middle"     | "5"      | "Press on a road to open a middle school."
   high         | "High"       | "6"      | "Press on a road to open a high school."
   erase        | "Erase"      | "7"      | "Drag over roads and homes to clear them, or press a school to close it."
+  look         | "Look"       | "8"      | "Point at any house to read its child's morning, even behind a school."
 }
 
 pub fn Tool.level(self) -> Level? { Level.from_name(@name) }
+
+// Whether it reads the house that it points at, and follows the bus that it taps.
+pub fn Tool.is_for_reading(self) -> Bool { self is :hand | :look }
 
 // What the pointer has hold of. A clock's `time` isn't rounded yet, so that small turns add up.
 type Grip =
@@ -37,17 +41,20 @@ pub var pointer: Vec2? = none
 
 var grip: Grip? = none
 
-pub live target: Target? = if @pointer is some(at) {
-  targets.at(district.plan.town, at)
-} else {
-  none
-}
+pub live target: Target? = if @pointer is some(at) { target_at(at) } else { none }
+
+pub live sees_through_schools = @tool == :look
 
 pub live is_gripping = @grip is not none
 
 pub fn choose(chosen: Tool) {
   let_go()
   @tool = chosen
+}
+
+pub fn target_at(on_map: Vec2) -> Target? {
+  town = district.plan.town
+  if @sees_through_schools { targets.on_ground(town, on_map) } else { targets.at(town, on_map) }
 }
 
 pub fn junction_under(on_map: Vec2) -> Junction {
@@ -91,6 +98,7 @@ fn take_hold(at: Vec2) -> Grip? {
     :road => :road(junction_under(at))
     :homes => :homes
     :erase => :eraser
+    :look => none
     :elementary | :middle | :high => :new_school(try @tool.level())
     :hand => match try targets.at(town, at) {
       :clock(school) => :clock(school, F32(town.schools[school].bell))

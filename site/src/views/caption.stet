@@ -8,7 +8,7 @@ pub view Caption() {
   <p class="caption">
     if spotlight.child is some(child) {
       {child_story(child)}
-    } else if spotlight.followed is some(bus) and tools.tool == :hand {
+    } else if spotlight.followed is some(bus) and tools.tool.is_for_reading() {
       {bus_story(bus)}
     } else {
       {tools.tool.hint}

@@ -15,14 +15,14 @@ pub live shape: Literal = match (tools.tool, tools.target) {
   (:hand, _) if tools.is_gripping => "grabbing"
   (:hand, some(:clock(_))) => "grab"
   (:hand, some(:school(_))) => "move"
-  (:hand, some(:house(_))) => "pointer"
-  (:hand, _) => "default"
+  (:hand | :look, some(:house(_))) => "pointer"
+  (:hand | :look, _) => "default"
   else => "crosshair"
 }
 
 pub fn marks() -> List<Mark> {
   match tools.tool {
-    :hand => if tools.target is some(target) { ring_around(target) } else { [] }
+    :hand | :look => if tools.target is some(target) { ring_around(target) } else { [] }
     :erase => [Mark { at: tools.pointer else return [], radius: 0.17, color: alarm_red }]
     else => survey_marks()
   }

@@ -53,6 +53,10 @@ pub view Help() {
         "Point at a house to read about its child's morning, or press a bus to follow it."
       </p>
       <p>
+        "Is a house behind a school or its clock? Choose Look, or press 8, and the schools fade. "
+        "Then point at the house, or move the keyboard's ring onto it. Turn brings the clocks back."
+      </p>
+      <p>
         "A house in a red ring has no road to school. "
         "One in a white diamond is too far away for the ride limit, and its child gets a seat anyway."
       </p>

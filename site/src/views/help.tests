@@ -18,6 +18,7 @@ test "help opens from the toolbar, and closes again" {
   tab = open_tab("/")
   tab.click("Help")
   expect tab.has_text(css("dialog"), "20 to a bus")
+  expect tab.has_text(css("dialog"), "Choose Look, or press 8")
   tab.click("Back to the town")
   expect tab.count(css("dialog")) == 0
 }

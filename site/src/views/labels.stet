@@ -15,6 +15,8 @@ pub view Labels() {
   land = Land.of(town)
 
   for school in town.schools key school.name {
+    // A name would cover some houses.
+    if tools.sees_through_schools { continue }
     <Label at={land.to_map(place_of(school.site)) + clock_offset + vec2(clock_radius + 0.12, 0)}>
       <span class="wide-only">"{school.name} "</span>
       <b class="level-{school.level.name}">{clock_text(school.bell)}</b>

@@ -10,7 +10,6 @@ import ../scene/marks { Mark }
 import ../scene/picture { Shot }
 import ../scene/scenery { Scenery }
 import ../scene/spares { Spares }
-import ../scene/targets
 import ../state/district
 import ../state/morning
 import ../state/ring
@@ -70,13 +69,13 @@ fn shot_of(scenery: Scenery, spare: Spares, beat: F32) -> Shot {
     marks.push(Mark { at: scenery.bus_at(bus, time).at, radius: 0.4 })
   }
 
-  Shot { view: viewport.camera.view(), time, beat, buses, marks, spotlit_bus: spotlight.followed }
+  Shot { view: viewport.camera.view(), time, beat, buses, marks, spotlit_bus: spotlight.followed, sees_through_schools: tools.sees_through_schools }
 }
 
 // A tap follows the bus that it lands on, or the one that fetches the child who lives there.
 fn follow_bus_at(at: Vec2, scenery: Scenery) {
   if scenery.bus_near(at, F32(morning.time)) is some(bus) { return spotlight.follow(bus) }
-  match targets.at(district.plan.town, at) {
+  match tools.target_at(at) {
     some(:house(child)) => spotlight.follow(spotlight.mornings[child]?.bus)
     else => spotlight.follow(none)
   }
@@ -100,7 +99,7 @@ fn move(event: PointerEvent) {
 }
 
 fn lift(event: PointerEvent) {
-  if @pointers.lift(event) and tools.tool == :hand and not tools.is_gripping {
+  if @pointers.lift(event) and tools.tool.is_for_reading() and not tools.is_gripping {
     @tap = viewport.camera.to_map(event.x, event.y)
   }
 
@@ -133,7 +132,7 @@ fn press_ring(holds_on: Bool = false) {
   if not ring.is_shown { return ring.move_by(0, 0) }
   if tools.is_gripping { return tools.let_go() }
   tools.press(ring.place)
-  if tools.tool == :hand and not tools.is_gripping { @tap = ring.place }
+  if tools.tool.is_for_reading() and not tools.is_gripping { @tap = ring.place }
   if not holds_on { tools.let_go() }
 }
 

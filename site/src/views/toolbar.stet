@@ -12,6 +12,7 @@ fn icon_of(tool: Tool) -> icons.Drawing {
     :homes => icons.house
     :elementary | :middle | :high => icons.school
     :erase => icons.eraser
+    :look => icons.eye
   }
 }
 
