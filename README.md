@@ -105,8 +105,8 @@ Nothing checks how the bells sound, and the page has only been run on Chromium's
   counts the children who are over the limit, and their houses are in white diamonds. A house with
   no road is in a red ring.
 - A bus that has no road from the depot spends the night at its first school.
-- A child wakes 45 minutes before boarding. The shading is the mean for the houses nearby, and
-  doesn't change before six or after eight.
+- A child wakes 45 minutes before boarding. The shading is the mean for the houses nearby. It
+  runs from five to nine, and its first color also stands for anything earlier.
 - The search moves no bell, and makes no step to undo, until it has saved a bus. From then on,
   between bells that need the same buses, it prefers those nearer 8:30.
 - A school's clock hides the houses on the corner north of it, and a press there turns the clock.

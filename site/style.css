@@ -21,7 +21,6 @@ main {
 .level-elementary { color: #4fd69c; }
 .level-middle { color: #4db4ff; }
 .level-high { color: #ff6b5e; }
-.waking { background: linear-gradient(90deg, #272a86, #62459f, #b0648f, #e39a8c, #f6dfc4); }
 
 /* The toolbar */
 .toolbar { grid-area: toolbar; display: flex; flex-wrap: wrap; justify-content: space-between; gap: 0.4rem; padding: 0.45rem 0.7rem; }
@@ -76,9 +75,13 @@ canvas:focus-visible ~ .key-hint { display: block; }
 .figures { display: flex; justify-content: space-between; margin: 0; }
 .figures dt { color: var(--muted-foreground); font-size: 0.8rem; }
 .figures dd { margin: 0; font-size: 1.25rem; font-weight: 650; font-variant-numeric: tabular-nums; }
-.waking { display: flex; justify-content: space-between; margin: 0.5rem 0; padding: 0 0.5rem; border-radius: 0.3rem; font-size: 0.75rem; font-weight: 600; }
-.waking :nth-child(2) { margin-right: 2.2rem; }
-.waking :last-child { color: var(--night); }
+.waking { display: flex; margin: 0.5rem 0; border: 1px solid #ffffff40; border-radius: 0.3rem; overflow: hidden; font-size: 0.75rem; font-weight: 600; white-space: nowrap; }
+.waking > span { padding: 0 0.4rem; }
+.bands { position: relative; display: flex; flex: 1; }
+.bands span { flex: 1; }
+.bands b { position: absolute; translate: -50%; font-weight: inherit; }
+.bands b.on-pale { color: var(--night); }
+.bands b:last-child { right: 0.25rem; translate: none; }
 .seats, .too-far { font-size: 0.8rem; }
 
 /* This line keeps its room while it's empty, so that the sliders stay put. */

@@ -12,8 +12,6 @@ const shallows = rgb(0.1, 0.32, 0.38)
 const sidewalk = rgb(0.5, 0.48, 0.46)
 pub const asphalt = rgb(0.045, 0.048, 0.065)
 
-const bands_per_hour: F32 = 6
-
 // A patchwork of fields, each with its own crop and its own way of plowing.
 pub fn fields(stage: Stage, on_grid: Vec2) -> Rgb {
   row = floor(on_grid.y / 2)
@@ -32,9 +30,9 @@ pub fn fields(stage: Stage, on_grid: Vec2) -> Rgb {
 // `shade` is from the texture that the houses were summed in. The tint has a light of its own, so
 // that it reads the same all morning.
 pub fn add_waking(under: Rgb, shade: Rgba, stage: Stage) -> Rgb {
-  bands = shade.r / max(shade.g, 0.0001) * bands_per_hour
+  bands = shade.r / max(shade.g, 0.0001) * colors.bands_per_hour
   band = floor(bands) + smoothstep(0.88, 1, fract(bands))
-  tint = colors.of_waking(colors.earliest_waking + (band + 0.5) / bands_per_hour)
+  tint = colors.of_band(band)
   strength = smoothstep(0.1, 0.17, shade.g) * 0.7 + smoothstep(0.17, 0.9, shade.g) * 0.24
   under.mix(tint * (0.85 - stage.darkness * 0.5), strength)
 }

@@ -5,6 +5,7 @@ import ../rules/town {
 }
 import ../state/advisor
 import ../state/district
+import ./legend { Legend }
 
 pub view Panel() {
   <aside class="panel">
@@ -59,13 +60,7 @@ view Children() {
         <dd>{figures.longest_ride.map(ride => "{ride.ceil_div(minute)} min") else "–"}</dd>
       </div>
     </dl>
-    <div
-      class="waking"
-      role="img"
-      aria-label="A neighborhood is indigo if its children wake at six, rose at seven, and cream at eight"
-    >
-      <span>"Up at 6"</span><span>"7"</span><span>"8"</span>
-    </div>
+    <Legend/>
     <p class="seats muted">
       "{figures.seated.with_noun("child has", "children have")} a seat."
       if figures.stranded > 0 {
