@@ -114,6 +114,7 @@ canvas:focus-visible ~ .key-hint { display: block; }
 .run { top: 14%; bottom: 14%; min-width: 2px; border-radius: 2px; background: currentColor; }
 
 /* Help */
+dialog.help { width: 40rem; max-width: calc(100vw - 2rem); }
 .help .shortcuts { display: grid; grid-template-columns: 1fr 1fr; gap: 0 2rem; margin-bottom: 1rem; }
 
 /* Short of room, the tools show only their icons. */

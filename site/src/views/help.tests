@@ -23,6 +23,16 @@ test "help opens from the toolbar, and closes again" {
   expect tab.count(css("dialog")) == 0
 }
 
+test "help fits a laptop's window, and the width of a phone" {
+  set_time_limit(4m)
+  tab = open_tab("/")
+  tab.resize(1300, 800)
+  tab.click("Help")
+  expect tab.bounding_box(css("dialog")).height < 740.0
+  tab.resize(360, 740)
+  expect tab.bounding_box(css("dialog")).width < 360.0
+}
+
 test "the sound can be turned on, and a bell can then ring" {
   set_time_limit(4m)
   tab = open_tab("/")
