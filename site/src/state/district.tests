@@ -163,3 +163,19 @@ test "Undo takes back the new town of a tab that has since been closed" {
   tab.click("Undo")
   expect fleet(tab)[0] == "11"
 }
+
+test "a search in one tab gives way to another tab, which can undo both changes" {
+  set_time_limit(4m)
+  (searching, other) = (open_tab("/"), open_tab("/"))
+  for tab in [searching, other] { tab.click("Pause") }
+  searching.click("Find better bells")
+  wait(500ms)
+  found = bells(searching)
+  other.click("All at eight")
+  wait(2s)
+  expect panel(searching) == panel(other) and fleet(other)[0] == "27"
+  other.click("Undo")
+  expect bells(other) == found
+  other.click("Undo")
+  expect fleet(searching)[0] == "11" and searching.is_disabled("Undo")
+}
