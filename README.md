@@ -85,7 +85,9 @@ The proofs stop at the edge of site/src/rules, and take Stet's own library on tr
   and how times are rounded and written. The tests look in the picture for each kind of thing, and
   check each child's house and stop, and that each bus is at each stop on time.
 - That each tool applies the right change to the thing that it's used on, by the pointer or the
-  keys, that the search's bells are the ones that get set, and Undo.
+  keys, that the search's bells are the ones that get set, and what makes one step to undo.
+- That every house behind a school can be seen and read, that the shading changes from five to nine
+  and agrees with its legend, and that the sliders stay put as the fleet changes.
 - That a reload keeps the town and its steps, that tabs share them, and that a browser that's short
   of room keeps as many as fit. A saved town's roads, bells and ride limit are checked as it's read,
   but not whether its buildings overlap.
@@ -131,7 +133,7 @@ picture.stet. **state/** has what can change, and **views/** has the markup. The
 layout is recorded in saved/, so run `stet accept` after changing it.
 
 The page uses Stet's look, icons, dialog, toasts, tooltips, shortcuts and gestures, and zoomable's
-rules and buttons. It leaves undo, whose steps can't be saved.
-It leaves zoomable's frame, since the map has to be drawn again at each
-zoom and a drag usually belongs to a tool. It also leaves data_table, since the bells are a few
-sliders and the schedule is a chart, with nothing to sort or filter.
+rules and buttons. It leaves undo, whose steps can't be saved. It leaves zoomable's frame, since
+the map has to be drawn again at each zoom and a drag usually belongs to a tool. It also leaves
+data_table, since the bells are a few sliders and the schedule is a chart, with nothing to sort or
+filter.

@@ -27,6 +27,8 @@ pub fn Search.try_more(edit self, tries: Size, edit rng: Rng) -> Bool {
 
 // The plan whose bells the town should have now.
 pub fn Search.advised(self) -> read Plan {
+  claim result.town.is_retimed(@first.town)
+
   // No bell is moved unless that saves a bus, and no saving is held back.
   claim identical(result, @first) or result.duties.size < @first.duties.size
   claim if @best.duties.size < @first.duties.size { identical(result, @best) }
