@@ -69,7 +69,15 @@ fn shot_of(scenery: Scenery, spare: Spares, beat: F32) -> Shot {
     marks.push(Mark { at: scenery.bus_at(bus, time).at, radius: 0.4 })
   }
 
-  Shot { view: viewport.camera.view(), time, beat, buses, marks, spotlit_bus: spotlight.followed, sees_through_schools: tools.sees_through_schools }
+  Shot {
+    view: viewport.camera.view(),
+    time,
+    beat,
+    buses,
+    marks,
+    spotlit_bus: spotlight.followed,
+    sees_through_schools: tools.sees_through_schools,
+  }
 }
 
 // A tap follows the bus that it lands on, or the one that fetches the child who lives there.
