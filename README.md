@@ -6,6 +6,8 @@ The buses leave yellow loops through the dawn, the spare ones drive back to the 
 neighborhood is the color of the sky that its children wake to.
 
 - **Turn a school's clock** to change its bell, or let the page look for better bells.
+- **Set limits.** Give a school a window for its bell, hold it where it is, or say that nobody gets
+  up before 6:30. The search keeps to them.
 - **Build.** Place and move schools, lay and erase roads, and add homes. Each new town has a hamlet
   that's still waiting for its road. Every change is planned at once, and can be undone.
 - **Look closer.** Point at a house to read about its child's morning, press a bus to follow it, or
@@ -101,6 +103,22 @@ The proofs stop at the edge of site/src/rules, and take Stet's own library on tr
 
 Nothing checks how the bells sound, and the page has only been run on Chromium's software GPU.
 
+## Limits
+
+- Each school has a window, from its earliest bell to its latest, and its bell is always inside it.
+  Moving one end past the other takes that end along, and a bell that's left outside goes to the
+  nearer end. A school whose ends are equal is held, however they got so, and its lock opens them.
+- All at eight gives each school its bell that's nearest 8:00. The figure for "if every school starts
+  at eight" ignores windows.
+- "Nobody up before" is Off, or from 6:00 to 8:00. It moves no bell and blocks no change. The panel
+  counts the children with seats who wake before it, to the second, and marks their schools.
+- The search first moves each marked school to the first bell in its window that wakes nobody too
+  early, or else to its latest, and never sets an earlier one. Buses are saved from there.
+- If that leaves 1,000 sets of bells or fewer, it tries them all, and says that it found the fewest.
+  A town of one or two schools has that few even with no limits.
+- Limits are part of the town, so they're undone, saved and shared with it. New schools, new towns
+  and towns from before there were limits have none.
+
 ## What the brief left open
 
 - "Limited ride times" and "a seat for every child" can conflict. The seat wins, as above. The panel
@@ -109,8 +127,10 @@ Nothing checks how the bells sound, and the page has only been run on Chromium's
 - A bus that has no road from the depot spends the night at its first school.
 - A child wakes 45 minutes before boarding. The shading is the mean for the houses nearby. It
   runs from five to nine, and its first color also stands for anything earlier.
-- The search moves no bell, and makes no step to undo, until it has saved a bus. From then on,
-  between bells that need the same buses, it prefers those nearer 8:30.
+- Except for the alarm limit, the search moves no bell, and makes no step to undo, until it has saved
+  a bus. From then on, between bells that need the same buses, it prefers those nearer 8:30.
+- The schedule's rows are numbered as the captions number the buses. They keep their height, and
+  scroll.
 - A school's clock hides the houses on the corner north of it, and a press there turns the clock.
   With Look in hand, the schools fade and their names go, so those houses can be seen and read.
 - The depot grows with the fleet, and past some 55 buses in a yard, the last bays are out of view.
