@@ -2,7 +2,7 @@
 import random { Rng }
 import ./bells { buses_needed, has_bells }
 import ./plan { Plan }
-import ./town { Bell, bell_step, earliest_bell, hour, latest_bell, minute, nearest_bell }
+import ./town { Bell, BellWindow, bell_step, hour, minute, nearest_bell }
 
 // Between two sets of bells that need the same buses, the one that's nearer this time is kinder.
 const kindest_bell = 8 * hour + 30 * minute
@@ -20,27 +20,32 @@ pub fn cost(plan: Plan, bells: [Bell]) -> (Size, Int) {
   (buses_needed(plan, bells), hardship)
 }
 
-// Tries this many changes to the plan's bells, and keeps each one that helps.
-pub fn improve(plan: Plan, tries: Size, edit rng: Rng) -> List<Bell> {
-  claim result.size == plan.town.schools.size
+pub spec fn fit(bells: [Bell], windows: [BellWindow]) -> Bool {
+  bells.size == windows.size and every school, bell in bells { windows[school].has(bell) }
+}
+
+// Tries this many changes to the plan's bells, within these windows, and keeps each one that helps.
+pub fn improve(plan: Plan, windows: [BellWindow], tries: Size, edit rng: Rng) -> List<Bell> {
+  proved require fit(plan.town.bells(), windows)
+  claim result.size == plan.town.schools.size and fit(result, windows)
 
   // Taking the advice never costs a bus.
   claim every afresh: Plan {
     if has_bells(afresh.town, plan, result) { afresh.duties.size <= plan.duties.size }
   }
 
-  var best = plan.town.schools.map(school => school.bell)
-  if best.is_empty() { return best }
+  var best = plan.town.bells()
+  if windows.all(window => window.is_held()) { return best }
   var best_cost = cost(plan, best)
   for _ in 0..tries {
-    invariant best.size == plan.town.schools.size and best_cost.0 <= plan.duties.size
+    invariant fit(best, windows) and best_cost.0 <= plan.duties.size
 
     // The best cost so far counts the buses that the best bells really need.
     invariant every afresh: Plan {
       if has_bells(afresh.town, plan, best) { best_cost.0 == afresh.duties.size }
     }
 
-    trial = vary(best, edit rng)
+    trial = vary(best, windows, edit rng)
     trial_cost = cost(plan, trial)
     if trial_cost < best_cost { (best, best_cost) = (trial, trial_cost) }
   }
@@ -49,16 +54,21 @@ pub fn improve(plan: Plan, tries: Size, edit rng: Rng) -> List<Bell> {
 }
 
 // Saving a bus often takes several clocks at once, since a run needs room both before and after it.
-fn vary(bells: [Bell], edit rng: Rng) -> List<Bell> {
-  claim result.size == bells.size
+fn vary(bells: [Bell], windows: [BellWindow], edit rng: Rng) -> List<Bell> {
+  require bells.size == windows.size
+  claim fit(result, windows)
 
+  // No try is spent on a school that's held.
+  free =
+    List.filled_by(bells.size, school => school).filter(school => not windows[school].is_held())
   var varied: List<Bell> = bells
   for _ in 0..=rng.below(3) {
-    school = rng.below(bells.size)
+    school = free[rng.below(free.size)]
     nudge = rng.between(-2, 2) * bell_step
     match rng.below(4) {
-      0 => varied[school] = nearest_bell(rng.between(earliest_bell, latest_bell))
-      1 => varied.swap(school, rng.below(bells.size))
+      0 => varied[school] =
+        nearest_bell(rng.between(windows[school].earliest, windows[school].latest))
+      1 => varied.swap(school, free[rng.below(free.size)])
       2 => varied[school] = nearest_bell(varied[school] + nudge)
       else => {
         // The bells from this one on move together, which opens or closes the gap before them.
@@ -68,5 +78,5 @@ fn vary(bells: [Bell], edit rng: Rng) -> List<Bell> {
     }
   }
 
-  varied
+  List.filled_by(bells.size, school => windows[school].nearest(varied[school]))
 }

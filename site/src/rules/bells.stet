@@ -6,9 +6,9 @@ import ./town { Bell, Town, eight_o_clock }
 
 part bells_proof
 
-// Whether this is the plan's town with those bells, and no other change.
+// Whether this is the plan's town with those bells, whatever its limits.
 pub spec fn has_bells(town: Town, plan: Plan, bells: [Bell]) -> Bool {
-  town.is_retimed(plan.town)
+  town.has_same_map(plan.town)
     and bells.size == town.schools.size
     and every number, school in town.schools { school.bell == bells[number] }
 }
@@ -45,7 +45,7 @@ fn slide(run: Run, plan: Plan, bells: [Bell]) -> Run {
   Run { ..run, start: run.start + bells[run.school] - plan.town.schools[run.school].bell }
 }
 
-// The district owns enough buses for every school to start at eight.
+// The district owns enough buses for every school to start at eight, whatever their windows.
 pub fn buses_at_eight(plan: Plan) -> Size {
   claim every afresh: Plan {
     if is_at_eight(afresh.town, plan) { result == afresh.duties.size }
@@ -55,5 +55,5 @@ pub fn buses_at_eight(plan: Plan) -> Size {
 }
 
 pub spec fn is_at_eight(town: Town, plan: Plan) -> Bool {
-  town.is_retimed(plan.town) and every school in town.schools { school.bell == 8 * 3600 }
+  town.has_same_map(plan.town) and every school in town.schools { school.bell == 8 * 3600 }
 }

@@ -195,7 +195,7 @@ fn riders_to(school: Size, town: Town, atlas: Atlas) -> List<Rider> {
 
 // Other bells give the same routes, each moved in time by just as much as its own school's bell.
 pub proof fn runs_slide_with_bells(run: Run, slid: Run, town: Town, retimed: Town, atlas: Atlas) {
-  require retimed.is_retimed(town) and run.school < town.schools.size
+  require retimed.has_same_map(town) and run.school < town.schools.size
   require identical(slid, Run { ..run, start: slid.start })
   require slid.start - retimed.schools[run.school].bell == run.start - town.schools[run.school].bell
   claim is_laid_out(slid, retimed, atlas) == is_laid_out(run, town, atlas)
@@ -204,7 +204,7 @@ pub proof fn runs_slide_with_bells(run: Run, slid: Run, town: Town, retimed: Tow
 }
 
 proof fn routes_ignore_bells(school: Size, town: Town, retimed: Town, atlas: Atlas) {
-  require retimed.is_retimed(town) and school < town.schools.size
+  require retimed.has_same_map(town) and school < town.schools.size
   claim identical(routes_to(school, retimed, atlas), routes_to(school, town, atlas))
 
   prove every child: Child {

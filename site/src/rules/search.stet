@@ -19,7 +19,11 @@ pub fn Search.try_more(edit self, tries: Size, edit rng: Rng) -> Bool {
   claim identical(@first, old @first) and @best.duties.size <= old @best.duties.size
 
   var town = @best.town
-  for school, bell in advice.improve(@best, tries, edit rng) { town.schools[school].bell = bell }
+  windows = town.schools.map(school => school.window)
+  for school, bell in advice.improve(@best, windows, tries, edit rng) {
+    town.schools[school].bell = bell
+  }
+
   if town == @best.town { return false }
   @best = Plan(town)
   true

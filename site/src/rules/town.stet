@@ -1,4 +1,5 @@
-// All that a person can change: the roads, the children's homes, the schools and their bells.
+// All that a person can change: the roads, the children's homes, the schools, their bells
+// and the limits on those.
 import json { Json }
 import ./grid { Junction }
 import ./river { River }
@@ -15,6 +16,10 @@ pub const eight_o_clock = 8 * hour
 pub const bell_step = 5 * minute
 pub type Bell = Int where earliest_bell <= it <= latest_bell and it % bell_step == 0
 
+// The bells that a school may have, including both ends. By default it's fully open.
+pub data BellWindow { earliest: Bell = earliest_bell, latest: Bell = latest_bell }
+  where earliest <= latest
+
 pub type RideMinutes = Int where 10 <= it <= 45
 
 pub table Level | label: Str {
@@ -28,7 +33,14 @@ pub const lots_per_junction = 4
 pub type Lot = Int where 0 <= it < lots_per_junction
 
 pub data Child { home: Junction, lot: Lot, level: Level }
-pub data School { name: Text, level: Level, site: Junction, bell: Bell }
+
+pub data School {
+  name: Text,
+  level: Level,
+  site: Junction,
+  bell: Bell,
+  window: BellWindow = BellWindow {},
+} where window.earliest <= bell <= window.latest
 
 const school_names: List<Text> = [
   "Alder", "Birch", "Cedar", "Dogwood", "Elm", "Fir", "Ginkgo", "Hazel", "Ironwood",
@@ -59,6 +71,8 @@ pub fn Town.spare_name(self) -> Text? {
   school_names.first_where(name => not @schools.any(school => school.name == name))
 }
 
+pub fn Town.bells(self) -> List<Bell> { @schools.map(school => school.bell) }
+
 // Whether this is the other town with nothing changed but its bells.
 pub spec fn Town.is_retimed(self, other: Town) -> Bool {
   identical(self, Town { ..other, schools: @schools })
@@ -66,6 +80,80 @@ pub spec fn Town.is_retimed(self, other: Town) -> Bool {
     and every number, school in @schools {
       school == School { ..other.schools[number], bell: school.bell }
     }
+}
+
+// Whether this is the other town with nothing changed but its bells and the limits on them.
+pub spec fn Town.has_same_map(self, other: Town) -> Bool {
+  identical(self, Town { ..other, schools: @schools })
+    and @schools.size == other.schools.size
+    and every number, school in @schools {
+      school.name == other.schools[number].name
+        and school.level == other.schools[number].level
+        and school.site == other.schools[number].site
+    }
+}
+
+// Gives each school the bell in its window that's nearest eight o'clock.
+pub fn Town.start_all_at_eight(edit self) {
+  claim @is_retimed(old self)
+  claim every school in @schools { school.bell == school.window.nearest(8 * 3600) }
+
+  for edit school in @schools { school.bell = school.window.nearest(eight_o_clock) }
+}
+
+// A bell that's left outside the new window goes to its nearer end.
+pub fn School.with_window(self, window: BellWindow) -> School {
+  claim never panics
+  claim result == School { ..self, window, bell: @bell.clamp(window.earliest, window.latest) }
+
+  School { ..self, window, bell: window.nearest(@bell) }
+}
+
+// Holds the school at its bell, or opens its window fully if it's held already.
+pub fn School.with_hold_toggled(self) -> School {
+  claim never panics
+  claim result == School { ..self, window: result.window }
+  claim (result.window.earliest, result.window.latest)
+    == if @window.earliest == @window.latest { (7 * 3600, 9 * 3600 + 1800) } else { (@bell, @bell) }
+
+  window = if @window.is_held() {
+    BellWindow {}
+  } else {
+    BellWindow { earliest: @bell, latest: @bell }
+  }
+
+  School { ..self, window }
+}
+
+pub fn BellWindow.has(self, bell: Bell) -> Bool { @earliest <= bell <= @latest }
+
+pub fn BellWindow.is_held(self) -> Bool { @earliest == @latest }
+
+pub fn BellWindow.nearest(self, time: Int) -> Bell {
+  claim never panics
+  claim @earliest <= result <= @latest
+  claim every other: Bell {
+    if @earliest <= other <= @latest { (result - time).abs() <= (other - time).abs() }
+  }
+
+  nearest_bell(time.clamp(@earliest, @latest))
+}
+
+// An end that's moved past the other takes that one along.
+pub fn BellWindow.starting_at(self, earliest: Bell) -> BellWindow {
+  claim never panics
+  claim result.earliest == earliest
+  claim result.latest == if earliest > @latest { earliest } else { @latest }
+
+  BellWindow { earliest, latest: max(@latest, earliest) }
+}
+
+pub fn BellWindow.ending_at(self, latest: Bell) -> BellWindow {
+  claim never panics
+  claim result.latest == latest
+  claim result.earliest == if latest < @earliest { latest } else { @earliest }
+
+  BellWindow { earliest: min(@earliest, latest), latest }
 }
 
 // The time that a school's clock can be set to which is nearest to this one.

@@ -6,7 +6,7 @@ import ../rules/founding
 import ../rules/history { History }
 import ../rules/plan { Plan }
 import ../rules/summary { Summary }
-import ../rules/town { Bell, RideMinutes, Town, eight_o_clock }
+import ../rules/town { RideMinutes, Town }
 import ./tools
 
 pub const first_seed = 1
@@ -102,9 +102,10 @@ fn take_up_saved() {
   try_out(@settled)
 }
 
-pub fn try_bell(school: Size, bell: Bell) {
+// The bell stops at the ends of its window.
+pub fn try_bell(school: Size, time: Int) {
   var town = @plan.town
-  town.schools[school].bell = bell
+  town.schools[school].bell = town.schools[school].window.nearest(time)
   try_out(town)
 }
 
@@ -112,7 +113,7 @@ pub fn try_ride_limit(ride_limit: RideMinutes) { try_out(Town { ..@plan.town, ri
 
 pub fn start_all_at_eight() {
   var town = @plan.town
-  for edit school in town.schools { school.bell = eight_o_clock }
+  town.start_all_at_eight()
   change_to(town)
 }
 

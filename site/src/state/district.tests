@@ -3,6 +3,7 @@ import test_tabs { BrowserTab, css, open_tab, role, wait }
 import ../looking {
   bells, drag_on_grid, drag_on_map, first_town, fleet, open_town, point_at, seats,
 }
+import ../rules/samples { two_schools }
 import ../rules/town { hour }
 import ../scene/targets { clock_of }
 
@@ -106,10 +107,13 @@ test "a drag ends if another tab closes the school that it holds" {
 
 test "a saved town that breaks the rules gives way to the first town" {
   empty = json.encode(Saved { town: Town {}, seed: 1 })
+  small = json.encode(Saved { town: two_schools(8 * hour), seed: 1 })
   damaged = each(
     empty[..40],
     empty.replace(`"exits":[[],`, `"exits":[[5],`),
     empty.replace(`"ride_limit":30`, `"ride_limit":3`),
+    small.replace(`"earliest":25200`, `"earliest":30600`),
+    small.replace(`"latest":34200`, `"latest":27000`),
   )
 
   tab = open_tab("/")

@@ -3,7 +3,7 @@ import shading { Vec2 }
 import widgets/toasts
 import ../rules/building
 import ../rules/grid { Junction, nearest_junction }
-import ../rules/town { Level, earliest_bell, latest_bell, nearest_bell }
+import ../rules/town { Level }
 import ../scene/land { Land }
 import ../scene/targets { Target }
 import ./district
@@ -127,9 +127,10 @@ fn apply(from: Vec2, to: Vec2) {
 
 fn turn_clock(school: Size, time: F32, from: Vec2, to: Vec2) {
   turned = time + targets.winding(targets.clock_of(district.plan.town, school), from, to)
-  stopped = turned.clamp(F32(earliest_bell), F32(latest_bell))
+  window = district.plan.town.schools[school].window
+  stopped = turned.clamp(F32(window.earliest), F32(window.latest))
   @grip = :clock(school, stopped)
-  district.try_bell(school, nearest_bell(stopped.to_int_clamped()))
+  district.try_bell(school, stopped.to_int_clamped())
 }
 
 fn lay_road(from: Junction, to: Junction) {

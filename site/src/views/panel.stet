@@ -1,7 +1,7 @@
 // The panel beside the map: what the plan costs, and the bells that it depends on.
 import icons { Icon }
 import ../rules/town {
-  RideMinutes, School, bell_step, clock_text, earliest_bell, latest_bell, minute, nearest_bell,
+  RideMinutes, School, bell_step, clock_text, earliest_bell, latest_bell, minute,
 }
 import ../state/advisor
 import ../state/district
@@ -108,7 +108,7 @@ view BellSlider(number: Size, school: School) {
       max={latest_bell}
       step={bell_step}
       value={Int(school.bell)}
-      on.input={district.try_bell(number, nearest_bell(value))}
+      on.input={district.try_bell(number, value)}
       on.change={district.settle()}
     />
     <b>{clock_text(school.bell)}</b>
