@@ -64,7 +64,7 @@ canvas:focus-visible ~ .key-hint { display: block; }
 /* The panel */
 .panel { grid-area: panel; overflow-y: auto; padding: 1rem 1.1rem; border-right: 1px solid var(--line); }
 .panel h1 { margin: 0; font: 700 1.4rem Georgia, "DejaVu Serif", serif; }
-.panel section, .ride-limit { margin-top: 0.8rem; padding-top: 0.8rem; border-top: 1px solid var(--line); }
+.panel section, .ride-limit { margin-top: 0.5rem; padding-top: 0.5rem; border-top: 1px solid var(--line); }
 .panel p { margin: 0; }
 .motto { font-size: 0.85rem; line-height: 1.3; }
 .fleet p { display: flex; align-items: center; gap: 0.7rem; white-space: nowrap; }
@@ -92,7 +92,21 @@ canvas:focus-visible ~ .key-hint { display: block; }
 .slider small { display: block; color: var(--muted-foreground); font-size: 0.7rem; }
 .slider b { text-align: right; white-space: nowrap; font-variant-numeric: tabular-nums; }
 .slider input { width: 100%; }
-.bells .row { margin-top: 0.6rem; }
+.bells .row { margin-top: 0.3rem; }
+
+/* A school's slider has its window's ends and its lock underneath. */
+.school { grid-template: "name slider bell" 20px "name window hold" auto / 6.4rem minmax(0, 1fr) 3.2rem; row-gap: 2px; margin-bottom: 4px; }
+.school > span { grid-area: name; }
+.school input { grid-area: slider; position: relative; height: 20px; min-height: 0; margin: 0; }
+.window { grid-area: window; display: flex; align-items: center; justify-content: space-between; color: var(--muted-foreground); font-size: 0.75rem; }
+.window select, .hold { height: 24px; min-height: 0; font-size: 0.8rem; }
+.window select { width: 3.6rem; padding: 0 0 0 0.4rem; background-position: right 9px center, right 5px center; background-size: 4px 4px; font-variant-numeric: tabular-nums; }
+.window.is-open select { color: var(--muted-foreground); }
+.hold { grid-area: hold; justify-self: end; width: 2rem; padding: 0; color: var(--muted-foreground); }
+.hold[aria-pressed="true"] { color: #ffc520; }
+
+/* The band's ends are where the edges of the slider's 16px thumb stop. */
+.band { grid-area: slider; width: calc((100% - 16px) * (var(--to) - var(--from)) + 22px); height: 20px; margin-left: calc((100% - 16px) * var(--from) - 3px); border: 1px solid; border-radius: 10px; background: color-mix(in srgb, currentColor 25%, transparent); }
 
 /* The timeline */
 .timeline { grid-area: timeline; display: grid; grid-template-columns: auto 1fr; gap: 1.25rem; padding: 0.6rem 1.5rem 0.6rem 1rem; }

@@ -3,7 +3,7 @@ import json
 import shading { Vec2, vec2 }
 import test_tabs { BrowserTab, TestColor, css, open_blank_tab, open_tab, wait }
 import ./rules/founding
-import ./rules/town { Town, minute }
+import ./rules/town { Town, clock_text, minute }
 import ./scene/camera { Camera }
 import ./scene/land { Land }
 import ./state/district { first_seed }
@@ -99,6 +99,16 @@ pub fn steer(tab: BrowserTab, east: Int, south: Int) {
 }
 
 pub fn bells(tab: BrowserTab) -> List<Text> { tab.texts(css(".bells .slider b")) }
+
+pub fn set_window(tab: BrowserTab, school: Str, earliest: Str, latest: Str) {
+  tab.type("{school}'s earliest bell", earliest)
+  tab.type("{school}'s latest bell", latest)
+}
+
+pub fn window_of(tab: BrowserTab, school: Str) -> Text {
+  ends = ["earliest", "latest"].filter_map(end => tab.value("{school}'s {end} bell").to_int())
+  ends.map(clock_text).join(" to ")
+}
 
 pub fn seats(tab: BrowserTab) -> Text { tab.texts(css(".seats"))[0] }
 

@@ -6,7 +6,7 @@ import ../rules/founding
 import ../rules/history { History }
 import ../rules/plan { Plan }
 import ../rules/summary { Summary }
-import ../rules/town { RideMinutes, Town }
+import ../rules/town { BellWindow, RideMinutes, Town }
 import ./tools
 
 pub const first_seed = 1
@@ -107,6 +107,18 @@ pub fn try_bell(school: Size, time: Int) {
   var town = @plan.town
   town.schools[school].bell = town.schools[school].window.nearest(time)
   try_out(town)
+}
+
+pub fn set_window(school: Size, window: BellWindow) {
+  var town = @plan.town
+  town.schools[school] = town.schools[school].with_window(window)
+  change_to(town)
+}
+
+pub fn toggle_hold(school: Size) {
+  var town = @plan.town
+  town.schools[school] = town.schools[school].with_hold_toggled()
+  change_to(town)
 }
 
 pub fn try_ride_limit(ride_limit: RideMinutes) { try_out(Town { ..@plan.town, ride_limit }) }

@@ -1,4 +1,5 @@
 // The panel beside the map: what the plan costs, and the bells that it depends on.
+import browser
 import icons { Icon }
 import ../rules/town {
   RideMinutes, School, bell_step, clock_text, earliest_bell, latest_bell, minute,
@@ -6,6 +7,7 @@ import ../rules/town {
 import ../state/advisor
 import ../state/district
 import ./legend { Legend }
+import ./limits { WindowBand, WindowControls }
 
 pub view Panel() {
   <aside class="panel">
@@ -98,8 +100,18 @@ view Bells() {
 }
 
 view BellSlider(number: Size, school: School) {
-  <div class="slider level-{school.level.name}">
+  var slider: HTMLInputElement? = none
+
+  // A thumb that's being dragged doesn't follow its `value`, so it has to be stopped by hand.
+  fn slide_to(time: Int) {
+    district.try_bell(number, time)
+    bell = school.window.nearest(time)
+    if bell != time and @slider is some(input) { input.value = "{bell}" }
+  }
+
+  <div class="slider school level-{school.level.name}">
     <span>{school.name} " " <small>{school.level.label}</small></span>
+    <WindowBand window={school.window}/>
     <input
       type="range"
       aria-label="{school.name}'s bell"
@@ -108,10 +120,12 @@ view BellSlider(number: Size, school: School) {
       max={latest_bell}
       step={bell_step}
       value={Int(school.bell)}
-      on.input={district.try_bell(number, value)}
+      on.mount={@slider = element}
+      on.input={slide_to(value)}
       on.change={district.settle()}
     />
     <b>{clock_text(school.bell)}</b>
+    <WindowControls number={number} school={school}/>
   </div>
 }
 

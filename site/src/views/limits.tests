@@ -1,0 +1,108 @@
+import test_tabs { BrowserTab, css, open_tab }
+import ../looking { bells, fleet, set_window, window_of }
+import ../rules/town { hour, minute }
+
+with test_tabs
+
+test "an earliest bell moves the bell, outlasts All at eight and a reload, and can be undone" {
+  tab = open_tab("/")
+  tab.type("Alder's earliest bell", "8:30")
+  expect bells(tab)[0] == "8:30" and fleet(tab)[0] == "19"
+  tab.click("All at eight")
+  expect bells(tab) == ["8:30", "8:00", "8:00", "8:00", "8:00", "8:00"]
+  expect fleet(tab) == ["24", "buses for 27 runs", "27 if every school starts at eight"]
+  expect tab.count(css(".pips svg")) == 27 and tab.count(css(".pips .yellow")) == 24
+
+  tab.reload()
+  expect window_of(tab, "Alder") == "8:30 to 9:30"
+  for _ in 0..2 { tab.click("Undo") }
+  expect bells(tab)[0] == "7:30" and fleet(tab)[0] == "11" and tab.is_disabled("Undo")
+  expect window_of(tab, "Alder") == "7:00 to 9:30"
+}
+
+test "an end takes the other along, and the lock then opens the window" {
+  tab = open_tab("/")
+  tab.type("Alder's latest bell", "8:00")
+  tab.type("Alder's earliest bell", "9:00")
+  expect window_of(tab, "Alder") == "9:00 to 9:00" and bells(tab)[0] == "9:00"
+  expect fleet(tab)[0] == "18" and tab.attribute("Hold Alder", "aria-pressed") == "true"
+  tab.click("Hold Alder")
+  expect window_of(tab, "Alder") == "7:00 to 9:30" and bells(tab)[0] == "9:00"
+}
+
+test "the lock holds only its own school, in every tab, and is a step to undo" {
+  (tab, other) = (open_tab("/"), open_tab("/"))
+  tab.click("Hold Elm")
+  expect window_of(other, "Elm") == "8:35 to 8:35" and window_of(other, "Fir") == "7:00 to 9:30"
+  other.click("New town")
+  expect window_of(tab, "Elm") == "7:00 to 9:30"
+  other.click("Undo")
+  expect window_of(tab, "Elm") == "8:35 to 8:35"
+  other.click("Undo")
+  expect window_of(tab, "Elm") == "7:00 to 9:30" and tab.is_disabled("Undo")
+}
+
+// The bell that's written beside Alder's slider, once it's seen that the thumb is there too.
+fn thumb(tab: BrowserTab) -> Text {
+  expect tab.value("Alder's bell").to_int().map(clock_text) == bells(tab)[0]
+  bells(tab)[0]
+}
+
+test "a slider shows its window, and stops at its ends for the mouse and the keys" {
+  set_time_limit(4m)
+  (other, tab) = (open_tab("/"), open_tab("/"))
+  tab.resize(1300, 800)
+  expect tab.count(css(".band")) == 0
+  set_window(tab, "Alder", "8:30", "9:00")
+
+  // Those bells are three and four fifths of the way along, and the band goes round the thumb.
+  (slider, band) = (tab.bounding_box("Alder's bell"), tab.bounding_box(css(".band")))
+  travel = slider.width - 16.0
+  expect (band.x + 11.0 - (slider.x + 8.0 + travel * 0.6)).abs() < 1.0
+  expect (band.width - 22.0 - travel * 0.2).abs() < 1.0
+
+  for (key, bell) in [("left", "8:30"), ("right", "8:35"), ("end", "9:00"), ("home", "8:30")] {
+    tab.press_in("Alder's bell", key)
+    expect thumb(tab) == bell and bells(other)[0] == bell
+  }
+
+  tab.point_at("Alder's bell", 8.0 + travel * 0.6, 10.0)
+  tab.pointer_down()
+  for (x, bell) in [
+    (2.0, "8:30"),
+    (slider.width - 2.0, "9:00"),
+    (travel * 0.3, "8:30"),
+    (slider.width - 2.0, "9:00"),
+  ] {
+    tab.point_at("Alder's bell", x, 10.0)
+    expect thumb(tab) == bell
+  }
+
+  // The drag is a step of its own, though it ended beyond the window.
+  tab.pointer_up()
+  expect thumb(tab) == "9:00"
+  tab.reload()
+  expect thumb(tab) == "9:00"
+  tab.click("Undo")
+  expect thumb(tab) == "8:30"
+
+  // So is a press beyond it.
+  tab.point_at("Alder's bell", slider.width - 2.0, 10.0)
+  tab.pointer_down()
+  tab.pointer_up()
+  expect thumb(tab) == "9:00" and bells(other)[0] == "9:00"
+}
+
+test "the keys set a window without choosing a tool, and can undo that" {
+  set_time_limit(4m)
+  tab = open_tab("/")
+  tab.press_in("Alder's earliest bell", "down")
+  expect window_of(tab, "Alder") == "7:05 to 9:30"
+  tab.press("8")
+  expect window_of(tab, "Alder") == "8:00 to 9:30"
+    and tab.attribute("Turn", "aria-pressed") == "true"
+  tab.press("ctrl+z")
+  expect window_of(tab, "Alder") == "7:05 to 9:30"
+  for key in ["tab", "tab", "enter"] { tab.press(key) }
+  expect window_of(tab, "Alder") == "7:30 to 7:30"
+}
