@@ -42,6 +42,7 @@ main {
   white-space: nowrap;
   pointer-events: none;
 }
+.label small { display: block; font-size: 0.9em; line-height: 1.1; }
 
 .ring { position: absolute; translate: -50% -50%; width: 20px; height: 20px; border: 3px solid #fff; border-radius: 50%; box-shadow: 0 0 0 2px var(--night); pointer-events: none; }
 .ring.is-holding { border-color: #ffc520; background: #ffc52060; }

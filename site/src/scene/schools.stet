@@ -6,7 +6,7 @@ import shading {
   vec2, white,
 }
 import ../rules/grid { place_of }
-import ../rules/town { School }
+import ../rules/town { School, earliest_bell, latest_bell }
 import ./colors
 import ./land { Land }
 import ./shapes
@@ -21,18 +21,20 @@ pub const clock_radius: F32 = 0.47
 const bell_offset = vec2(0, -clock_radius - 0.25)
 
 const ink = rgb(0.012, 0.014, 0.035)
+const slate = rgb(0.08, 0.09, 0.14)
 const brick = rgb(0.78, 0.66, 0.5)
 const brass = rgb(1, 0.62, 0.1)
 
 // How many of the town's seconds a bell goes on ringing for.
 const ringing_seconds: F32 = 170
 
-// `at` is the junction, and `bell` is a time of day.
-pub data Schoolhouse { at: Vec2, color: Rgb, bell: F32 }
+// `at` is the junction. The `bell` and the ends of its window are times of day.
+pub data Schoolhouse { at: Vec2, color: Rgb, bell: F32, earliest: F32, latest: F32 }
 
 pub fn Schoolhouse.of(school: School, land: Land) -> Schoolhouse {
   at = land.to_map(place_of(school.site))
-  Schoolhouse { at, color: colors.of_level(school.level), bell: F32(school.bell) }
+  (earliest, latest) = (F32(school.window.earliest), F32(school.window.latest))
+  Schoolhouse { at, color: colors.of_level(school.level), bell: F32(school.bell), earliest, latest }
 }
 
 // This goes from 0.0 to 1.0 while the bell rings.
@@ -115,9 +117,26 @@ fn Schoolhouse.add_clock(self, under: Rgba, point: Vec2, stage: Stage) -> Rgba {
   var color = stage.paint(under, ink, rim - 0.025)
   color = stage.paint(color, @color, rim)
   color = stage.paint(color, rgb(0.95, 0.92, 0.82), rim + 0.085)
+  color = @add_window(color, point, stage)
   color = stage.paint(color, ink + 0.2, ticks)
   color = stage.paint(color, ink, min(hands, knob - 0.022))
   stage.paint(color, white, knob)
+}
+
+// Unless the window is fully open, the hours that it bars are dark, and the hour hand keeps to a
+// wedge of the school's color.
+fn Schoolhouse.add_window(self, under: Rgba, point: Vec2, stage: Stage) -> Rgba {
+  (first, last) = (F32(earliest_bell), F32(latest_bell))
+  if @earliest == first and @latest == last { return under }
+  barred = stage.paint(under, slate, to_wedge(point, first, last) - 0.025)
+  stage.paint(barred, @color, to_wedge(point, @earliest, @latest) - 0.025)
+}
+
+// The part of the face that the hour hand sweeps between two times of day.
+fn to_wedge(point: Vec2, from: F32, to: F32) -> F32 {
+  sides = max(point.cross(hand(from / 43_200)), hand(to / 43_200).cross(point))
+  behind = -point.dot(hand((from + to) / 2 / 43_200))
+  max(max(sides, behind), point.length() - clock_radius + 0.025)
 }
 
 // The way that a hand points after this many turns from twelve.

@@ -2,7 +2,7 @@
 // sharp.
 import shading { Vec2, vec2 }
 import ../rules/grid { place_of }
-import ../rules/town { clock_text }
+import ../rules/town { BellWindow, clock_text }
 import ../scene/land { Land }
 import ../scene/schools { clock_offset, clock_radius }
 import ../state/district
@@ -20,6 +20,11 @@ pub view Labels() {
     <Label at={land.to_map(place_of(school.site)) + clock_offset + vec2(clock_radius + 0.12, 0)}>
       <span class="wide-only">"{school.name} "</span>
       <b class="level-{school.level.name}">{clock_text(school.bell)}</b>
+      if school.window.is_held() {
+        <small>"held"</small>
+      } else if school.window != BellWindow {} {
+        <small>"{clock_text(school.window.earliest)}–{clock_text(school.window.latest)}"</small>
+      }
     </Label>
   }
   <Label at={land.to_map(place_of(town.depot) + vec2(-0.45, 0.6))}>

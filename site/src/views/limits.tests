@@ -1,6 +1,12 @@
+import shading { Vec2, direction, vec2 }
 import test_tabs { BrowserTab, css, open_tab }
-import ../looking { bells, fleet, set_window, window_of }
-import ../rules/town { hour, minute }
+import ../looking {
+  bells, brightness, color_on_map, drag_on_grid, drag_on_map, first_land, first_town, fleet, is_red,
+  look_at_time, open_town, set_window, steer, take_the_keys, window_of,
+}
+import ../rules/grid
+import ../rules/town { hour }
+import ../scene/targets { clock_of, site_of }
 
 with test_tabs
 
@@ -105,4 +111,63 @@ test "the keys set a window without choosing a tool, and can undo that" {
   expect window_of(tab, "Alder") == "7:05 to 9:30"
   for key in ["tab", "tab", "enter"] { tab.press(key) }
   expect window_of(tab, "Alder") == "7:30 to 7:30"
+}
+
+// A place on Alder's clock, just beyond the tip of its hour hand when that's at this many hours.
+fn on_the_dial(hours: F32) -> Vec2 {
+  clock_of(first_town, 0) + direction((hours - 3) / 12 * 6.2832) * 0.31
+}
+
+test "a clock shows its window, and the hours that it bars" {
+  set_time_limit(6m)
+  tab = open_town()
+  look_at_time(tab, 9 * hour)
+  expect [7.4, 9.3].all(hours => brightness(color_on_map(tab, on_the_dial(F32(hours)))) > 600)
+  set_window(tab, "Alder", "8:00", "8:50")
+  tab.click("Hold Birch")
+  look_at_time(tab, 9 * hour)
+  expect [7.4, 9.3].all(hours => brightness(color_on_map(tab, on_the_dial(F32(hours)))) < 350)
+  expect is_red(color_on_map(tab, on_the_dial(8.5)))
+  expect brightness(color_on_map(tab, on_the_dial(3.5))) > 600
+  expect tab.texts(css(".label small")) == ["8:00–8:50", "held"]
+}
+
+test "a clock stops at its window's ends, for the mouse and the keys" {
+  set_time_limit(6m)
+  tab = open_town()
+  set_window(tab, "Alder", "8:30", "9:00")
+  clock = clock_of(first_town, 0)
+  around = [vec2(0, 0.4), vec2(-0.4, 0), vec2(0, -0.4), vec2(0.4, 0)].map(it => clock + it)
+  drag_on_map(tab, around)
+  expect bells(tab)[0] == "9:00"
+
+  // However far it's pushed, it comes back as soon as the hand does.
+  drag_on_map(tab, around.reversed() + around[..2])
+  expect bells(tab)[0] == "8:45"
+
+  // The ring goes to the top of the clock, and drags it back by half a turn.
+  site = first_town.schools[0].site
+  take_the_keys(tab)
+  steer(tab, (site % grid.columns - 11) * 3, (site / grid.columns - 7) * 3 - 4)
+  tab.press("space")
+  steer(tab, -1, 2)
+  steer(tab, 1, 0)
+  tab.press("space")
+  expect bells(tab)[0] == "8:30"
+}
+
+test "a school that's moved keeps its window, and a new one's is open" {
+  set_time_limit(6m)
+  tab = open_town()
+  tab.type("Alder's earliest bell", "8:30")
+  tab.click("All at eight")
+  expect tab.is_visible("3 spare")
+
+  before = tab.bounding_boxes(css(".label"))[0]
+  drag_on_map(tab, [site_of(first_town, 0) - vec2(0, 0.3), first_land.to_map(vec2(1, 6.7))])
+  expect tab.bounding_boxes(css(".label"))[0] != before
+    and window_of(tab, "Alder") == "8:30 to 9:30"
+  tab.click("High")
+  drag_on_grid(tab, [vec2(21, 1)])
+  expect window_of(tab, "Ginkgo") == "7:00 to 9:30"
 }
