@@ -83,11 +83,15 @@ canvas:focus-visible ~ .key-hint { display: block; }
 .bands b { position: absolute; translate: -50%; font-weight: inherit; }
 .bands b.on-pale { color: var(--night); }
 .bands b:last-child { right: 0.25rem; translate: none; }
-.seats, .too-far { font-size: 0.8rem; }
+.seats, .too-far, .too-early { font-size: 0.8rem; }
 
-/* This line keeps its room while it's empty, so that the sliders stay put. */
-.too-far { height: 1.2rem; white-space: nowrap; }
+/* These lines keep their room while they're empty, so that the sliders stay put. */
+.too-far, .too-early { height: 1.2rem; white-space: nowrap; }
 .too-far span::before { content: ""; display: inline-block; width: 0.6em; height: 0.6em; margin: 0 0.6em 0 0.15em; border: 1.5px solid #fff; rotate: 45deg; }
+.too-early, .early { color: #ffab5e; }
+.too-early svg, .early svg { width: 1em; height: 1em; vertical-align: -0.15em; }
+.too-early svg { margin-right: 0.35em; }
+.early { margin-left: 0.2em; line-height: 0; }
 .slider { display: grid; grid-template-columns: 6.4rem 1fr 3.2rem; align-items: center; gap: 0.4rem; min-height: 2.1rem; }
 .slider span { color: var(--foreground); line-height: 1.1; }
 .slider small { display: block; color: var(--muted-foreground); font-size: 0.7rem; }

@@ -105,6 +105,11 @@ pub fn set_window(tab: BrowserTab, school: Str, earliest: Str, latest: Str) {
   tab.type("{school}'s latest bell", latest)
 }
 
+pub fn set_alarm_limit(tab: BrowserTab, hours: Int, minutes: Int) {
+  tab.type("Nobody up before", "{(hours * 60 + minutes) * minute}")
+  tab.press("enter")
+}
+
 pub fn window_of(tab: BrowserTab, school: Str) -> Text {
   ends = ["earliest", "latest"].filter_map(end => tab.value("{school}'s {end} bell").to_int())
   ends.map(clock_text).join(" to ")

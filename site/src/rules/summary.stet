@@ -4,12 +4,14 @@ import ./commutes
 import ./plan { Plan }
 
 // The wakings are times of day, and like the ride they're none if nobody has a seat.
+// `too_early` has an item for each child who wakes before the alarm limit, which is their school.
 pub data Summary {
   buses: Size,
   buses_at_eight: Size,
   seated: Size,
   stranded: Size,
   too_far: Size,
+  too_early: List<Size>,
   earliest_waking: Int?,
   middle_waking: Int?,
   longest_ride: Int?,
@@ -30,6 +32,11 @@ pub fn Summary.of(plan: Plan) -> Summary {
   claim result.stranded == told.count(item => item is none)
   claim result.too_far
     == told.filter_map(item => item).count(commute => commute.long_drive is not none)
+  claim result.too_early
+    == told
+      .filter_map(item => item)
+      .filter(commute => plan.town.alarm_limit is some(limit) and commute.boards - 45 * 60 < limit)
+      .map(commute => commute.school)
   claim result.earliest_waking == alarms.min() and result.longest_ride == rides.max()
   claim if result.middle_waking is some(time) { is_middle(time, alarms) } else { alarms.is_empty() }
 
@@ -43,6 +50,9 @@ pub fn Summary.of(plan: Plan) -> Summary {
     seated: seated.size,
     stranded: plan.town.children.size - seated.size,
     too_far: seated.count(commute => commute.long_drive is not none),
+    too_early: seated
+      .filter(commute => plan.town.alarm_limit is some(limit) and commute.wakes() < limit)
+      .map(commute => commute.school),
     earliest_waking: wakings.first(),
     middle_waking: wakings.get(wakings.size / 2),
     longest_ride: seated.map(commute => commute.ride()).max(),

@@ -20,6 +20,11 @@ pub type Bell = Int where earliest_bell <= it <= latest_bell and it % bell_step 
 pub data BellWindow { earliest: Bell = earliest_bell, latest: Bell = latest_bell }
   where earliest <= latest
 
+// A time before which no child should have to wake.
+pub const earliest_alarm_limit = 6 * hour
+pub const latest_alarm_limit = 8 * hour
+pub type AlarmLimit = Int where earliest_alarm_limit <= it <= latest_alarm_limit and it % bell_step == 0
+
 pub type RideMinutes = Int where 10 <= it <= 45
 
 pub table Level | label: Str {
@@ -54,6 +59,7 @@ pub data Town {
   schools: List<School> = [],
   depot: Junction = 0,
   ride_limit: RideMinutes = 30,
+  alarm_limit: AlarmLimit? = none,
 }
 
 Town is Json
@@ -84,7 +90,7 @@ pub spec fn Town.is_retimed(self, other: Town) -> Bool {
 
 // Whether this is the other town with nothing changed but its bells and the limits on them.
 pub spec fn Town.has_same_map(self, other: Town) -> Bool {
-  identical(self, Town { ..other, schools: @schools })
+  identical(self, Town { ..other, schools: @schools, alarm_limit: @alarm_limit })
     and @schools.size == other.schools.size
     and every number, school in @schools {
       school.name == other.schools[number].name
@@ -167,6 +173,10 @@ pub fn nearest_bell(time: Int) -> Bell {
 // The numbers are written out, so that this fails if a constant stops agreeing with the README.
 pub proof fn bells_are_from_seven_to_half_past_nine_in_fives(time: Int) {
   claim (Bell.of(time) is not none) == (7 * 3600 <= time <= 9 * 3600 + 1800 and time % 300 == 0)
+}
+
+pub proof fn alarm_limits_are_from_six_to_eight_in_fives(time: Int) {
+  claim (AlarmLimit.of(time) is not none) == (6 * 3600 <= time <= 8 * 3600 and time % 300 == 0)
 }
 
 // A time of day such as "7:05".

@@ -6,7 +6,7 @@ import ../rules/founding
 import ../rules/history { History }
 import ../rules/plan { Plan }
 import ../rules/summary { Summary }
-import ../rules/town { BellWindow, RideMinutes, Town }
+import ../rules/town { AlarmLimit, BellWindow, RideMinutes, Town }
 import ./tools
 
 pub const first_seed = 1
@@ -122,6 +122,8 @@ pub fn toggle_hold(school: Size) {
 }
 
 pub fn try_ride_limit(ride_limit: RideMinutes) { try_out(Town { ..@plan.town, ride_limit }) }
+
+pub fn try_alarm_limit(alarm_limit: AlarmLimit?) { try_out(Town { ..@plan.town, alarm_limit }) }
 
 pub fn start_all_at_eight() {
   var town = @plan.town

@@ -2,7 +2,7 @@
 import json
 import random
 import test_tabs { BrowserTab, open_tab, role }
-import ../looking { bells }
+import ../looking { bells, window_of }
 import ../rules/samples { two_schools }
 import ../rules/town { bell_step, clock_text, earliest_bell }
 
@@ -76,6 +76,25 @@ test "a reload keeps 20 steps each way" {
   for step in 1..=20 {
     tab.click(label)
     expect shows(tab, (22 + step * stride) % 31)
+  }
+}
+
+test "a town that was saved before there were limits has its steps, and no limits" {
+  towns = [1, 2, 3].map(setting => json.encode(two_schools(earliest_bell + setting * bell_step)))
+  saved = (
+    `{"town":` + towns[1] + `,"seed":1,"earlier":[` + towns[0] + `],"later":[` + towns[2] + "]}"
+  )
+    .replace(`,"window":{"earliest":25200,"latest":34200}`, "")
+    .replace(`,"alarm_limit":null`, "")
+  expect not saved.contains("window") and not saved.contains("alarm")
+
+  tab = open_tab("/")
+  tab.store(:local, "district", saved)
+  tab.reload()
+  for (label, setting) in [("Undo", 1), ("Redo", 2), ("Redo", 3)] {
+    tab.click(label)
+    expect shows(tab, setting) and window_of(tab, "East") == "7:00 to 9:30"
+    expect tab.attribute("Nobody up before", "aria-valuetext") == "Off"
   }
 }
 

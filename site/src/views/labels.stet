@@ -9,17 +9,19 @@ import ../state/district
 import ../state/ring
 import ../state/tools
 import ../state/viewport
+import ./limits { EarlyMark }
 
 pub view Labels() {
   town = district.plan.town
   land = Land.of(town)
 
-  for school in town.schools key school.name {
+  for number, school in town.schools key school.name {
     // A name would cover some houses.
     if tools.sees_through_schools { continue }
     <Label at={land.to_map(place_of(school.site)) + clock_offset + vec2(clock_radius + 0.12, 0)}>
       <span class="wide-only">"{school.name} "</span>
       <b class="level-{school.level.name}">{clock_text(school.bell)}</b>
+      <EarlyMark school={number}/>
       if school.window.is_held() {
         <small>"held"</small>
       } else if school.window != BellWindow {} {

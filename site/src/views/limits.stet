@@ -1,6 +1,9 @@
-// The controls for a district's limits on its bells.
+// The controls for a district's limits on its bells and alarms.
 import icons { Icon }
-import ../rules/town { Bell, BellWindow, School, bell_step, clock_text, earliest_bell, latest_bell }
+import ../rules/town {
+  AlarmLimit, Bell, BellWindow, School, bell_step, clock_text, earliest_alarm_limit, earliest_bell,
+  latest_alarm_limit, latest_bell,
+}
 import ../state/district
 
 pub view WindowControls(number: Size, school: School) {
@@ -47,3 +50,47 @@ pub view WindowBand(window: BellWindow) {
 
 // This goes from 0.0 at the slider's left end to 1.0 at its right.
 fn along(bell: Bell) -> F64 { F64(bell - earliest_bell) / F64(latest_bell - earliest_bell) }
+
+// The slider's first stop isn't an AlarmLimit, and stands for Off.
+const off = earliest_alarm_limit - bell_step
+
+pub view AlarmSlider() {
+  limit = district.plan.town.alarm_limit
+  text = limit.map(time => clock_text(time)) else "Off"
+
+  <div class="slider alarm-limit">
+    <span>"Nobody up before"</span>
+    <input
+      type="range"
+      aria-label="Nobody up before"
+      aria-valuetext={text}
+      min={off}
+      max={latest_alarm_limit}
+      step={bell_step}
+      value={limit.map(time => Int(time)) else off}
+      on.input={district.try_alarm_limit(AlarmLimit.of(value))}
+      on.change={district.settle()}
+    />
+    <b>{text}</b>
+  </div>
+}
+
+pub view EarlyCount() {
+  count = district.figures.too_early.size
+
+  <p class="too-early">
+    if count > 0 and district.plan.town.alarm_limit is some(limit) {
+      <Icon name={icons.alarm_clock}/>
+      <span>"{count.with_noun("wakes", "wake")} before {clock_text(limit)}."</span>
+    }
+  </p>
+}
+
+// Marks a school that has children who wake before the alarm limit.
+pub view EarlyMark(school: Size) {
+  if district.figures.too_early.has(school) {
+    <i class="early" role="img" aria-label="Wakes children too early">
+      <Icon name={icons.alarm_clock}/>
+    </i>
+  }
+}

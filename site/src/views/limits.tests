@@ -2,9 +2,10 @@ import shading { Vec2, direction, vec2 }
 import test_tabs { BrowserTab, css, open_tab }
 import ../looking {
   bells, brightness, color_on_map, drag_on_grid, drag_on_map, first_land, first_town, fleet, is_red,
-  look_at_time, open_town, set_window, steer, take_the_keys, window_of,
+  look_at_time, open_town, open_with, set_alarm_limit, set_window, steer, take_the_keys, window_of,
 }
 import ../rules/grid
+import ../rules/samples { winding_town }
 import ../rules/town { hour }
 import ../scene/targets { clock_of, site_of }
 
@@ -170,4 +171,47 @@ test "a school that's moved keeps its window, and a new one's is open" {
   tab.click("High")
   drag_on_grid(tab, [vec2(21, 1)])
   expect window_of(tab, "Ginkgo") == "7:00 to 9:30"
+}
+
+// The panel's sentence about the alarm limit, and the schools that it marks.
+fn early(tab: BrowserTab) -> List<Text> {
+  tab.texts(css(".too-early span, .school > span:has(.early)"))
+}
+
+test "the alarm limit counts and marks, but moves no bell and no slider" {
+  set_time_limit(6m)
+  tab = open_town()
+  (first, sliders) = (bells(tab), tab.bounding_boxes(css("input")))
+  expect tab.texts(css(".alarm-limit b")) == ["Off"] and early(tab) == []
+  always(
+    () => bells(tab) == first and tab.bounding_boxes(css("input")) == sliders,
+    () => {
+      set_alarm_limit(tab, 6, 30)
+      expect early(tab) == ["100 wake before 6:30.", "Alder High"]
+      expect tab.texts(css(".label:has(.early)")) == ["Alder 7:30"]
+      set_alarm_limit(tab, 6, 45)
+      expect early(tab) == ["159 wake before 6:45.", "Alder High", "Cedar Middle"]
+      set_alarm_limit(tab, 6, 30)
+      tab.type("Ride limit", "10")
+      expect early(tab)[0] == "70 wake before 6:30."
+      tab.press_in("Nobody up before", "home")
+      expect tab.texts(css(".alarm-limit b")) == ["Off"] and early(tab) == []
+      expect tab.count(css(".early")) == 0
+    },
+  )
+}
+
+test "the alarm limit blocks no change, and is saved, shared and undone with the town" {
+  (tab, other) = (open_with(winding_town(0, 9 * hour)), open_tab("/"))
+  set_alarm_limit(tab, 8, 0)
+  expect early(other) == []
+  tab.click("All at eight")
+  other.reload()
+  expect early(other) == ["1 wakes before 8:00.", "West High"]
+  other.click("New town")
+  expect tab.texts(css(".alarm-limit b")) == ["Off"]
+  for _ in 0..2 { tab.click("Undo") }
+  expect tab.texts(css(".alarm-limit b")) == ["8:00"]
+  tab.click("Undo")
+  expect other.texts(css(".alarm-limit b")) == ["Off"] and other.is_disabled("Undo")
 }

@@ -7,7 +7,7 @@ import ../rules/town {
 import ../state/advisor
 import ../state/district
 import ./legend { Legend }
-import ./limits { WindowBand, WindowControls }
+import ./limits { AlarmSlider, EarlyCount, EarlyMark, WindowBand, WindowControls }
 
 pub view Panel() {
   <aside class="panel">
@@ -17,6 +17,7 @@ pub view Panel() {
     <Children/>
     <Bells/>
     <RideLimit/>
+    <AlarmSlider/>
   </aside>
 }
 
@@ -76,6 +77,7 @@ view Children() {
         <span>"{figures.too_far.with_noun("lives", "live")} too far away for the ride limit."</span>
       }
     </p>
+    <EarlyCount/>
   </section>
 }
 
@@ -110,7 +112,7 @@ view BellSlider(number: Size, school: School) {
   }
 
   <div class="slider school level-{school.level.name}">
-    <span>{school.name} " " <small>{school.level.label}</small></span>
+    <span>{school.name} " " <EarlyMark school={number}/> <small>{school.level.label}</small></span>
     <WindowBand window={school.window}/>
     <input
       type="range"
