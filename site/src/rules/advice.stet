@@ -53,14 +53,50 @@ pub fn improve(plan: Plan, windows: [BellWindow], tries: Size, edit rng: Rng) ->
   best
 }
 
+// Narrow windows can leave `improve` with no change that helps, far from the best bells. So this
+// roams from some others: it takes any change that costs no bus, and now and then one that does. It
+// returns where it has got to, and stops as soon as that needs fewer buses than the plan.
+pub fn roam(
+  plan: Plan,
+  windows: [BellWindow],
+  from: [Bell],
+  tries: Size,
+  edit rng: Rng,
+) -> List<Bell> {
+  proved require fit(from, windows) and windows.size == plan.town.schools.size
+  claim fit(result, windows)
+
+  free = free_schools(windows)
+  var bells: List<Bell> = from, buses = buses_needed(plan, from)
+  for _ in 0..tries {
+    invariant fit(bells, windows)
+
+    if buses < plan.duties.size { break }
+    school = rng.choice(free) else break
+
+    // A window's ends leave the most room for other runs, so it overshoots to land on them often.
+    window = windows[school]
+    var trial = bells
+    trial[school] =
+      window.nearest(rng.between(window.earliest - 30 * minute, window.latest + 30 * minute))
+    trial_buses = buses_needed(plan, trial)
+    if trial_buses <= buses or rng.chance(0.01) { (bells, buses) = (trial, trial_buses) }
+  }
+
+  bells
+}
+
+// No try is spent on a school that's held.
+fn free_schools(windows: [BellWindow]) -> List<Int> {
+  List.filled_by(windows.size, school => school).filter(school => not windows[school].is_held())
+}
+
 // Saving a bus often takes several clocks at once, since a run needs room both before and after it.
 fn vary(bells: [Bell], windows: [BellWindow], edit rng: Rng) -> List<Bell> {
   require bells.size == windows.size
   claim fit(result, windows)
 
-  // No try is spent on a school that's held.
-  free =
-    List.filled_by(bells.size, school => school).filter(school => not windows[school].is_held())
+  free = free_schools(windows)
   var varied: List<Bell> = bells
   for _ in 0..=rng.below(3) {
     school = free[rng.below(free.size)]

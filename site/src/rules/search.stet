@@ -1,39 +1,110 @@
 // One search for better bells, from round to round.
 import random { Rng }
-import ./advice
+import ./advice { fit }
+import ./alarms { keeps_alarm_limit, wakes_early }
+import ./bells { buses_needed }
 import ./plan { Plan }
+import ./town { Bell, BellWindow }
 
-// `first` is the plan that it began with, and `best` has the best bells so far. It goes on from
-// those even while they save no bus, since they may lead to some that do.
-pub type Search { first: Plan, best: Plan }
+// With no limits it's enough to climb from the best bells so far. With some, a scout roams as well.
+type Method = climbing | scouting(scout: List<Bell>)
+
+// `first` is the plan once its bells have been moved for the alarm limit, and `best` has the best
+// bells so far. It goes on from those even while they save no bus, since they may lead to some that
+// do. `windows` are what the limits leave to each school.
+pub type Search {
+  first: Plan,
+  best: Plan,
+  windows: List<BellWindow>,
+  method: Method,
+  idle_rounds: Int = 0,
+}
   claim @best.town.is_retimed(@first.town) and @best.duties.size <= @first.duties.size
+  claim are_left_by_limits(@windows, @first)
+  claim fit(@first.town.bells(), @windows) and fit(@best.town.bells(), @windows)
+  claim if @method is :scouting(scout) { fit(scout, @windows) }
+
+// Whether these windows have just the bells that keep to the plan's own windows and alarm limit.
+spec fn are_left_by_limits(windows: [BellWindow], plan: Plan) -> Bool {
+  windows.size == plan.town.schools.size
+    and every number, school in plan.town.schools {
+      school.window.earliest <= windows[number].earliest
+        and windows[number].latest == school.window.latest
+    }
+    and every other: Plan {
+      if other.town.is_retimed(plan.town) {
+        fit(other.town.bells(), windows) == keeps_alarm_limit(other)
+      }
+    }
+}
 
 pub fn Search.new(plan: Plan) -> Search {
-  claim identical(result.first, plan) and identical(result.best, plan)
+  claim result.first.town.is_retimed(plan.town) and identical(result.best, result.first)
 
-  Search { first: plan, best: plan }
+  // Only a school that wakes a child early is moved, and then no further than it has to be.
+  claim every number, school in plan.town.schools {
+    wakes_early(plan, number) or result.first.town.schools[number].bell == school.bell
+  }
+
+  claim every other: Plan {
+    if other.town.is_retimed(plan.town) and keeps_alarm_limit(other) {
+      every number in 0..plan.town.schools.size {
+        if wakes_early(plan, number) {
+          result.first.town.schools[number].bell <= other.town.schools[number].bell
+        }
+      }
+    }
+  }
+
+  windows = List.filled_by(plan.town.schools.size, school => alarms.window_left(plan, school))
+  first = retimed(
+    plan,
+    List.filled_by(windows.size, school => windows[school].nearest(plan.town.schools[school].bell)),
+  )
+  is_limited = windows.any(window => window != BellWindow {})
+  method: Method = if is_limited { :scouting(first.town.bells()) } else { :climbing }
+  Search { first, best: first, windows, method }
+}
+
+fn retimed(plan: Plan, bells: [Bell]) -> Plan {
+  proved require fit(bells, plan.town.schools.map(school => school.window))
+  claim result.town.is_retimed(plan.town) and result.town.bells() == bells
+
+  var town = copy plan.town
+  for school, bell in bells { town.schools[school].bell = bell }
+  Plan(town)
 }
 
 // Returns whether it found bells that it likes better.
 pub fn Search.try_more(edit self, tries: Size, edit rng: Rng) -> Bool {
   claim identical(@first, old @first) and @best.duties.size <= old @best.duties.size
 
-  var town = @best.town
-  windows = town.schools.map(school => school.window)
-  for school, bell in advice.improve(@best, windows, tries, edit rng) {
-    town.schools[school].bell = bell
+  var found = advice.improve(@best, @windows, tries, edit rng)
+  if @method is :scouting(from) {
+    scout = advice.roam(@best, @windows, from, 2 * tries, edit rng)
+    if buses_needed(@best, scout) < buses_needed(@best, found) { found = scout }
+    @method = :scouting(scout)
   }
 
-  if town == @best.town { return false }
-  @best = Plan(town)
-  true
+  is_better = found != @best.town.bells()
+  if is_better { @best = retimed(@best, found) }
+  @idle_rounds = if is_better { 0 } else { @idle_rounds + 1 }
+  is_better
+}
+
+// It gives up after enough rounds in which it has found nothing better.
+pub fn Search.is_over(self) -> Bool {
+  match @method {
+    :climbing => @idle_rounds >= 70
+    :scouting(_) => @idle_rounds >= 250
+  }
 }
 
 // The plan whose bells the town should have now.
 pub fn Search.advised(self) -> read Plan {
-  claim result.town.is_retimed(@first.town)
+  claim result.town.is_retimed(@first.town) and keeps_alarm_limit(result)
 
-  // No bell is moved unless that saves a bus, and no saving is held back.
+  // No other bell is moved unless that saves a bus, and no saving is held back.
   claim identical(result, @first) or result.duties.size < @first.duties.size
   claim if @best.duties.size < @first.duties.size { identical(result, @best) }
 

@@ -1,4 +1,6 @@
 import ./founding
+import ./summary { Summary }
+import ./town { Town, hour, minute }
 
 test "bells that save no bus are kept quiet, and the search goes on from them until some do" {
   first = Plan(founding.found(1))
@@ -16,4 +18,24 @@ test "bells that save no bus are kept quiet, and the search goes on from them un
   }
 
   expect quiet_changes > 0
+}
+
+fn finish(town: Town, seed: Int) -> Search {
+  var rng = random.new(seed), search = Search(Plan(town))
+  while not search.is_over() { _ = search.try_more(12, edit rng) }
+  search
+}
+
+test "tight limits don't stall it, whatever its luck" {
+  set_time_limit(4m)
+  var town = Town { ..founding.found(1), alarm_limit: 6 * hour + 30 * minute }
+  for edit school in town.schools {
+    earliest = if school.level == :high { 8 * hour + 30 * minute } else { 7 * hour + 30 * minute }
+    school = school.with_window(BellWindow { earliest, latest: 9 * hour })
+  }
+
+  for seed in 1..=20 {
+    search = finish(town, seed)
+    expect search.advised().duties.size <= 10 and Summary.of(search.advised()).too_early == []
+  }
 }

@@ -6,9 +6,6 @@ import ./district
 
 const tries_per_round = 12
 
-// The search gives up after this many rounds in which it has found nothing better.
-const patience = 70
-
 var rng = random.new(1)
 
 pub live is_searching = search.running
@@ -18,31 +15,36 @@ pub action search() {
 
   district.settle()
   buses_before = district.plan.duties.size
-  var progress = Search(district.plan), idle_rounds = 0, has_a_step = false
-  while idle_rounds < patience {
-    idle_rounds = if progress.try_more(tries_per_round, edit @rng) { 0 } else { idle_rounds + 1 }
+  var progress = Search(district.plan), has_a_step = false
+  has_moved_for_alarms = progress.advised().town != district.plan.town
+  loop {
     town = progress.advised().town
-    has_improved = town != district.plan.town
+    has_changed = town != district.plan.town
 
     // All that one search finds is one step to undo.
     if has_a_step { district.amend_to(town) } else { district.change_to(town) }
-    has_a_step = has_a_step or has_improved
+    has_a_step = has_a_step or has_changed
     revision = district.revision
-    await sleep(if has_improved { 220ms } else { 16ms })
+    await sleep(if has_changed { 220ms } else { 16ms })
 
     // Someone who changes the town meanwhile has taken over.
     district.catch_up()
     if district.revision != revision { return }
+    if progress.is_over() { break }
+    _ = progress.try_more(tries_per_round, edit @rng)
   }
 
-  saved = buses_before - district.plan.duties.size
-  toasts.show(
-    if saved > 0 {
-      "These bells need {saved.with_noun("fewer bus", "fewer buses")}."
-    } else {
-      "No bells that it tried need fewer buses."
-    }
-  )
+  toasts.show(outcome(buses_before, district.plan.duties.size, has_moved_for_alarms))
+}
+
+fn outcome(buses_before: Size, buses: Size, has_moved_for_alarms: Bool) -> Text {
+  if has_moved_for_alarms {
+    "Bells moved for the alarm limit. They need {buses.with_noun("bus", "buses")}."
+  } else if buses < buses_before {
+    "These bells need {(buses_before - buses).with_noun("fewer bus", "fewer buses")}."
+  } else {
+    "No bells that it tried need fewer buses."
+  }
 }
 
 pub fn stop() { search.stop() }
