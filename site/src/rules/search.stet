@@ -3,11 +3,13 @@ import random { Rng }
 import ./advice { fit }
 import ./alarms { keeps_alarm_limit, wakes_early }
 import ./bells { buses_needed }
+import ./listing { set_count }
 import ./plan { Plan }
 import ./town { Bell, BellWindow }
 
 // With no limits it's enough to climb from the best bells so far. With some, a scout roams as well.
-type Method = climbing | scouting(scout: List<Bell>)
+// If they leave few enough sets of bells, it lists them and tries each.
+type Method = climbing | scouting(scout: List<Bell>) | listing(untried: List<List<Bell>>)
 
 // `first` is the plan once its bells have been moved for the alarm limit, and `best` has the best
 // bells so far. It goes on from those even while they save no bus, since they may lead to some that
@@ -23,6 +25,14 @@ pub type Search {
   claim are_left_by_limits(@windows, @first)
   claim fit(@first.town.bells(), @windows) and fit(@best.town.bells(), @windows)
   claim if @method is :scouting(scout) { fit(scout, @windows) }
+  claim (@method is :listing(_)) == (set_count(@windows) <= 1000)
+  claim if @method is :listing(untried) {
+    every bells in untried { fit(bells, @windows) } and every rival: Plan {
+      if rival.town.is_retimed(@first.town) and fit(rival.town.bells(), @windows) {
+        untried.has(rival.town.bells()) or @best.duties.size <= rival.duties.size
+      }
+    }
+  }
 
 // Whether these windows have just the bells that keep to the plan's own windows and alarm limit.
 spec fn are_left_by_limits(windows: [BellWindow], plan: Plan) -> Bool {
@@ -61,9 +71,22 @@ pub fn Search.new(plan: Plan) -> Search {
     plan,
     List.filled_by(windows.size, school => windows[school].nearest(plan.town.schools[school].bell)),
   )
-  is_limited = windows.any(window => window != BellWindow {})
-  method: Method = if is_limited { :scouting(first.town.bells()) } else { :climbing }
-  Search { first, best: first, windows, method }
+  Search { first, best: first, windows, method: method_for(first.town.bells(), windows) }
+}
+
+fn method_for(bells: [Bell], windows: [BellWindow]) -> Method {
+  // The sets that move the fewest bells come first, so that a school with no riders stays put.
+  if listing.every_set(windows) is some(sets) {
+    return :listing(sets.sorted_by(set => moves(bells, set)))
+  }
+
+  if windows.all(window => window == BellWindow {}) { :climbing } else { :scouting(bells) }
+}
+
+fn moves(from: [Bell], to: [Bell]) -> Int {
+  var count = 0
+  for school, bell in from { count += Int(to[school] != bell) }
+  count
 }
 
 fn retimed(plan: Plan, bells: [Bell]) -> Plan {
@@ -79,11 +102,20 @@ fn retimed(plan: Plan, bells: [Bell]) -> Plan {
 pub fn Search.try_more(edit self, tries: Size, edit rng: Rng) -> Bool {
   claim identical(@first, old @first) and @best.duties.size <= old @best.duties.size
 
-  var found = advice.improve(@best, @windows, tries, edit rng)
-  if @method is :scouting(from) {
-    scout = advice.roam(@best, @windows, from, 2 * tries, edit rng)
-    if buses_needed(@best, scout) < buses_needed(@best, found) { found = scout }
-    @method = :scouting(scout)
+  found = match @method {
+    :climbing => advice.improve(@best, @windows, tries, edit rng)
+    :scouting(from) => {
+      climbed = advice.improve(@best, @windows, tries, edit rng)
+      scout = advice.roam(@best, @windows, from, 2 * tries, edit rng)
+      @method = :scouting(scout)
+      if buses_needed(@best, scout) < buses_needed(@best, climbed) { scout } else { climbed }
+    }
+    :listing(untried) => {
+      count = min(tries, untried.size)
+      chosen = listing.best_of(@best, untried[..count])
+      @method = :listing(copy untried[count..])
+      chosen
+    }
   }
 
   is_better = found != @best.town.bells()
@@ -92,12 +124,28 @@ pub fn Search.try_more(edit self, tries: Size, edit rng: Rng) -> Bool {
   is_better
 }
 
-// It gives up after enough rounds in which it has found nothing better.
+// Unless it can try every set, it gives up after enough rounds that have found nothing better.
 pub fn Search.is_over(self) -> Bool {
+  claim if result { @has_fewest() == (set_count(@windows) <= 1000) }
+
   match @method {
     :climbing => @idle_rounds >= 70
     :scouting(_) => @idle_rounds >= 250
+    :listing(untried) => untried.is_empty()
   }
+}
+
+// Whether it has made sure that no bells within the limits need fewer buses than it advises.
+pub fn Search.has_fewest(self) -> Bool {
+  claim if result {
+    every rival: Plan {
+      if rival.town.is_retimed(@first.town) and keeps_alarm_limit(rival) {
+        @advised().duties.size <= rival.duties.size
+      }
+    }
+  }
+
+  @method is :listing(untried) and untried.is_empty()
 }
 
 // The plan whose bells the town should have now.

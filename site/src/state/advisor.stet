@@ -34,7 +34,10 @@ pub action search() {
     _ = progress.try_more(tries_per_round, edit @rng)
   }
 
-  toasts.show(outcome(buses_before, district.plan.duties.size, has_moved_for_alarms))
+  message = outcome(buses_before, district.plan.duties.size, has_moved_for_alarms)
+  toasts.show(
+    if progress.has_fewest() { "{message} That's the fewest within these limits." } else { message }
+  )
 }
 
 fn outcome(buses_before: Size, buses: Size, has_moved_for_alarms: Bool) -> Text {
