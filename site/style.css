@@ -114,23 +114,27 @@ canvas:focus-visible ~ .key-hint { display: block; }
 .band { grid-area: slider; width: calc((100% - 16px) * (var(--to) - var(--from)) + 22px); height: 20px; margin-left: calc((100% - 16px) * var(--from) - 3px); border: 1px solid; border-radius: 10px; background: color-mix(in srgb, currentColor 25%, transparent); }
 
 /* The timeline */
-.timeline { grid-area: timeline; display: grid; grid-template-columns: auto 1fr; gap: 1.25rem; padding: 0.6rem 1.5rem 0.6rem 1rem; }
+.timeline { grid-area: timeline; display: grid; grid-template-columns: auto 1fr; gap: 2.25rem; padding: 0.6rem 1.5rem 0.6rem 1rem; }
 .transport { display: grid; align-content: center; justify-items: center; gap: 0.3rem; }
 .time { margin: 0; font-size: 2rem; font-weight: 650; font-variant-numeric: tabular-nums; }
 .chart input { display: block; width: 100%; height: 1.2rem; }
 
 /* The margins line the chart up with the middle of the slider's thumb. */
-.schedule { position: relative; display: flex; flex-direction: column; height: clamp(5rem, 13dvh, 10rem); margin: 0 8px; padding-bottom: 1.1rem; overflow: hidden; }
+.schedule { position: relative; container-type: inline-size; height: clamp(6rem, 19dvh, 18rem); margin: 0 8px; padding-bottom: 1.1rem; }
 .schedule span { position: absolute; pointer-events: none; }
 .hour, .bell, .now { top: 0; bottom: 0; }
 .hour { display: flex; align-items: end; padding-left: 0.25rem; border-left: 1px solid var(--line); color: var(--muted-foreground); font-size: 0.72rem; }
 .bell { bottom: 1.1rem; border-left: 1px dashed; }
 .now { width: 2px; margin-left: -1px; background: #ffc520; }
-.duty { position: relative; flex: 0 1 1.2rem; min-height: 0; padding: 0; border: 0; border-radius: 0; }
+
+/* The numbers hang to the left of the hours and the scroll bar to the right, so neither moves a bar. */
+.duties { height: 100%; margin: 0 -1.1rem 0 -2rem; overflow: hidden auto; scrollbar-width: thin; scrollbar-color: #4a5170 transparent; }
+.duty { position: relative; display: block; width: calc(100cqw + 2rem); height: var(--row-height); min-height: 0; padding: 0; border: 0; border-left: 2rem solid transparent; border-radius: 0; outline-offset: -2px; }
+.duty b { position: absolute; top: 0; right: calc(100% + 0.35rem); font-size: 0.85rem; font-weight: 600; line-height: var(--row-height); font-variant-numeric: tabular-nums; white-space: nowrap; }
 .duty:hover, .duty[aria-pressed="true"] { background: #ffffff1a; }
-.has-spotlight .duty[aria-pressed="false"] { opacity: 0.35; }
+.has-spotlight .duty[aria-pressed="false"] span { opacity: 0.35; }
 .chain { top: calc(50% - 0.5px); height: 1px; background: #ffc520b0; }
-.run { top: 14%; bottom: 14%; min-width: 2px; border-radius: 2px; background: currentColor; }
+.run { top: 22%; bottom: 22%; min-width: 2px; border-radius: 2px; background: currentColor; }
 
 /* Help */
 dialog.help { width: 40rem; max-width: calc(100vw - 2rem); }
@@ -146,8 +150,8 @@ dialog.help { width: 40rem; max-width: calc(100vw - 2rem); }
   main { grid-template: "toolbar" auto "map" min(88vw, 75dvh) "timeline" auto "panel" auto / minmax(0, 1fr); height: auto; }
   .panel { border: 0; padding-top: 0.4rem; }
   .toolbar { justify-content: center; }
-  .timeline { gap: 0.5rem; padding-inline: 0.6rem; }
-  .schedule { height: 6rem; }
+  .timeline { gap: 1.75rem; padding-inline: 0.6rem; }
+  .schedule { height: 9rem; }
   .label { padding: 0 0.25rem; font-size: 0.65rem; }
   .caption { inset-inline-end: 7.5rem; font-size: 0.72rem; line-height: 1.25; }
 }

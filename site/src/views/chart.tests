@@ -1,8 +1,10 @@
-import test_tabs { css, open_tab }
-import ../looking { open_with }
+import test_tabs { BrowserTab, css, open_tab, wait }
+import ../looking { drag_on_map, first_land, first_town, open_town, open_with, redraw }
+import ../rules/commutes
 import ../rules/founding
 import ../rules/plan { Plan }
 import ../rules/samples { winding_town }
+import ../scene/houses { place_of_home }
 
 with test_tabs
 
@@ -59,4 +61,44 @@ test "a run that has to start before half past five can be watched from its star
   // With a later bell the day begins at half past five again, and so does the clock.
   tab.click("All at eight")
   expect tab.texts(css(".time")) == ["5:30"] and tab.count(css(".hour")) == 4
+}
+
+fn is_in_sight(tab: BrowserTab, target: Str) -> Bool {
+  (rows, box) = (tab.bounding_box(css(".duties")), tab.bounding_box(target))
+  rows.x <= box.x and rows.y - 1.0 <= box.y and box.y + box.height <= rows.y + rows.height + 1.0
+}
+
+test "the row of bus 18 can be found by its number and pressed, on a desk and a phone" {
+  set_time_limit(4m)
+  (width, height) = each((1300, 800), (320, 640))
+  tab = open_tab("/")
+  tab.resize(width, height)
+  chart_height = tab.bounding_box(css(".timeline")).height
+  tab.type("Ride limit", "10")
+  expect tab.texts(css(".duty b")) == List.filled_by(26, bus => "{bus + 1}")
+  expect tab.bounding_boxes(css(".duty")).all(row => row.height >= 24.0)
+  expect tab.bounding_box(css(".timeline")).height == chart_height
+
+  number = css(".duty b", text: "18")
+  expect not is_in_sight(tab, number)
+  tab.scroll_by(css(".duties"), 0.0, 16.0 * 24.0)
+  wait(500ms)
+  expect is_in_sight(tab, number)
+  tab.click(number)
+  expect tab.texts(css(".duty[aria-pressed=true]")) == ["18"] and is_in_sight(tab, number)
+  expect not tab.overflows_horizontally(css("html"))
+}
+
+test "following a bus from the map brings its row into sight" {
+  set_time_limit(6m)
+  tab = open_town()
+  mornings = commutes.of(Plan(first_town))
+  for bus in [10, 0] {
+    child = mornings.find_where(it => it?.bus == bus) else panic("every bus has a rider")
+    expect not is_in_sight(tab, "Follow bus {bus + 1}")
+    drag_on_map(tab, [place_of_home(first_town.children[child], first_land)])
+    redraw(tab)
+    expect tab.attribute("Follow bus {bus + 1}", "aria-pressed") == "true"
+    expect is_in_sight(tab, "Follow bus {bus + 1}")
+  }
 }
