@@ -105,7 +105,7 @@ canvas:focus-visible ~ .key-hint { display: block; }
 .school input { grid-area: slider; position: relative; height: 20px; min-height: 0; margin: 0; }
 .window { grid-area: window; display: flex; align-items: center; justify-content: space-between; color: var(--muted-foreground); font-size: 0.75rem; }
 .window select, .hold { height: 24px; min-height: 0; font-size: 0.8rem; }
-.window select { width: 3.6rem; padding: 0 0 0 0.4rem; background-position: right 9px center, right 5px center; background-size: 4px 4px; font-variant-numeric: tabular-nums; }
+.window select { width: 3.6rem; min-width: 0; padding: 0 0 0 0.4rem; background-position: right 9px center, right 5px center; background-size: 4px 4px; font-variant-numeric: tabular-nums; }
 .window.is-open select { color: var(--muted-foreground); }
 .hold { grid-area: hold; justify-self: end; width: 2rem; padding: 0; color: var(--muted-foreground); }
 .hold[aria-pressed="true"] { color: #ffc520; }
@@ -137,8 +137,8 @@ canvas:focus-visible ~ .key-hint { display: block; }
 .run { top: 22%; bottom: 22%; min-width: 2px; border-radius: 2px; background: currentColor; }
 
 /* Help */
-dialog.help { width: 40rem; max-width: calc(100vw - 2rem); }
-.help .shortcuts { display: grid; grid-template-columns: 1fr 1fr; gap: 0 2rem; margin-bottom: 1rem; }
+dialog.help { width: 52rem; max-width: calc(100vw - 2rem); }
+.help .shortcuts { display: grid; grid-template-columns: repeat(3, 1fr); gap: 0 2rem; margin-bottom: 1rem; }
 
 /* Short of room, the tools show only their icons. */
 @media (max-width: 79.5rem) {
@@ -149,6 +149,13 @@ dialog.help { width: 40rem; max-width: calc(100vw - 2rem); }
 @media (max-width: 50rem) {
   main { grid-template: "toolbar" auto "map" min(88vw, 75dvh) "timeline" auto "panel" auto / minmax(0, 1fr); height: auto; }
   .panel { border: 0; padding-top: 0.4rem; }
+  .school { grid-template-rows: 28px auto; margin-bottom: 0.6rem; }
+  .school input { height: 28px; }
+  .window select, .hold { height: 36px; font-size: 1rem; }
+  .window select { width: 4.5rem; padding-left: 0.3rem; }
+  .hold { width: 36px; }
+  .window { gap: 0.2rem; margin-right: -0.7rem; }
+  .help .shortcuts { grid-template-columns: 1fr 1fr; }
   .toolbar { justify-content: center; }
   .timeline { gap: 1.75rem; padding-inline: 0.6rem; }
   .schedule { height: 9rem; }

@@ -61,6 +61,15 @@ pub view Help() {
         "One in a white diamond is too far away for the ride limit, and its child gets a seat anyway."
       </p>
       <p>
+        "Each school's bell stays in its window: choose the earliest and the latest under its slider. "
+        "The lock holds a school at its bell, and a second press opens its window fully."
+      </p>
+      <p>
+        "Setting “Nobody up before” moves no bell, but an alarm clock marks each school that wakes children sooner. "
+        "Find better bells first makes those late enough, as far as their windows allow, even if that costs buses. "
+        "Then it saves buses within your limits."
+      </p>
+      <p>
         "With no mouse, tab to the map and move its ring with the arrows. "
         "Enter presses, Space holds or lets go, Escape takes a drag back, and + and - zoom."
       </p>

@@ -19,6 +19,8 @@ test "help opens from the toolbar, and closes again" {
   tab.click("Help")
   expect tab.has_text(css("dialog"), "20 to a bus")
   expect tab.has_text(css("dialog"), "Choose Look, or press 8")
+  expect tab.has_text(css("dialog"), "stays in its window")
+    and tab.has_text(css("dialog"), "Nobody up before")
   tab.click("Back to the town")
   expect tab.count(css("dialog")) == 0
 }

@@ -215,3 +215,32 @@ test "the alarm limit blocks no change, and is saved, shared and undone with the
   tab.click("Undo")
   expect other.texts(css(".alarm-limit b")) == ["Off"] and other.is_disabled("Undo")
 }
+
+test "the limits all fit a laptop's window, with no need to scroll" {
+  set_time_limit(4m)
+  tab = open_tab("/")
+  tab.resize(1300, 800)
+  last = tab.bounding_box(css(".alarm-limit"))
+  expect last.y + last.height < 785.0
+}
+
+test "on a phone, a finger can set the limits, and no slider moves" {
+  set_time_limit(4m)
+  tab = test_tabs.open_blank_tab()
+  tab.add_touch_screen()
+  tab.resize(320, 640)
+  tab.visit("/")
+  before = tab.bounding_boxes(css(".panel input")).map(box => box.y - tab.bounding_box(css("h1")).y)
+  expect tab.bounding_boxes(css(".school select, .hold"))
+    .all(box => min(box.width, box.height) >= 36.0)
+
+  tab.tap("Hold Elm")
+  tab.type("Alder's latest bell", "8:00")
+  tab.tap("Alder's bell")
+  tab.tap("Nobody up before")
+  expect window_of(tab, "Elm") == "8:35 to 8:35" and thumb(tab) == "8:00"
+  expect early(tab)[1..] == ["Alder High", "Birch Middle", "Cedar Middle"]
+  expect tab.bounding_boxes(css(".panel input")).map(box => box.y - tab.bounding_box(css("h1")).y)
+    == before
+  expect not tab.overflows_horizontally(css(".panel"))
+}
