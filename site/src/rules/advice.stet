@@ -35,8 +35,8 @@ pub fn improve(plan: Plan, windows: [BellWindow], tries: Size, edit rng: Rng) ->
   }
 
   var best = plan.town.bells()
-  if windows.all(window => window.is_held()) { return best }
   var best_cost = cost(plan, best)
+  if windows.all(window => window.is_held()) { return best }
   for _ in 0..tries {
     invariant fit(best, windows) and best_cost.0 <= plan.duties.size
 

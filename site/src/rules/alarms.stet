@@ -1,13 +1,17 @@
 // What the alarm limit asks of the bells.
-import ./bells
 import ./commutes { Commute, getting_ready, is_true_of }
 import ./plan { Plan }
+import ./runs { Run }
 import ./town { BellWindow, bell_step }
 
 // Whether any of this school's children wakes before the alarm limit.
 pub spec fn wakes_early(plan: Plan, school: Int) -> Bool {
-  plan.town.alarm_limit is some(limit) and any run in plan.runs {
-    run.school == school and any pickup in run.route.pickups { run.start + pickup.at - 45 * 60 < limit }
+  plan.town.alarm_limit is some(limit) and boards_before(plan, school, limit + 45 * 60)
+}
+
+spec fn boards_before(plan: Plan, school: Int, time: Int) -> Bool {
+  any run in plan.runs {
+    run.school == school and any pickup in run.route.pickups { run.start + pickup.at < time }
   }
 }
 
@@ -32,15 +36,59 @@ pub fn window_left(plan: Plan, number: Size) -> BellWindow {
 
   school = plan.town.schools[number]
   limit = plan.town.alarm_limit else return school.window
-  boards = first_boarding(plan, number) else return school.window
 
   // Each child's alarm moves just as far as the bell does.
+  prove every afresh: Plan {
+    if afresh.town.is_retimed(plan.town) {
+      wakes_early(afresh, number) == boards_before(
+        plan,
+        number,
+        limit + 45 * 60 + school.bell - afresh.town.schools[number].bell,
+      )
+    }
+  } by {
+    boardings_slide(afresh, plan, number, limit + 45 * 60)
+    boardings_slide(
+      plan,
+      afresh,
+      number,
+      limit + 45 * 60 + school.bell - afresh.town.schools[number].bell,
+    )
+  }
+
+  boards = first_boarding(plan, number) else return school.window
   soonest = school.bell + limit - (boards - getting_ready)
   school.window.starting_at(school.window.nearest(soonest.ceil_div(bell_step) * bell_step))
 }
 
 fn first_boarding(plan: Plan, school: Size) -> Int? {
-  plan.runs.filter(run => run.school == school).flat_map(run => run.route.pickups.map(pickup => run.start + pickup.at)).min()
+  claim every time: Int {
+    boards_before(plan, school, time) == (result is some(first) and first < time)
+  }
+
+  plan.runs
+    .filter(run => run.school == school)
+    .flat_map(run => run.route.pickups.map(pickup => run.start + pickup.at))
+    .min()
+}
+
+proof fn boardings_slide(plan: Plan, other: Plan, school: Size, time: Int) {
+  require other.town.has_same_map(plan.town) and school < plan.town.schools.size
+
+  spec shift = other.town.schools[school].bell - plan.town.schools[school].bell
+  claim if boards_before(plan, school, time) { boards_before(other, school, time + shift) }
+
+  prove every run in plan.runs {
+    if run.school == school { other.runs.has(Run { ..run, start: run.start + shift }) }
+  } by {
+    runs.runs_slide_with_bells(
+      run,
+      Run { ..run, start: run.start + shift },
+      plan.town,
+      other.town,
+      plan.atlas,
+    )
+  }
 }
 
 // The same in a parent's terms: whoever is told of an alarm before the limit has a school that's at

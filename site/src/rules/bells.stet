@@ -57,3 +57,18 @@ pub fn buses_at_eight(plan: Plan) -> Size {
 pub spec fn is_at_eight(town: Town, plan: Plan) -> Bool {
   town.has_same_map(plan.town) and every school in town.schools { school.bell == 8 * 3600 }
 }
+
+// Limits only bear on which bells are chosen. The same bells have the same runs, and so the same
+// seats, and need the same buses.
+pub proof fn limits_change_no_run(plan: Plan, limited: Plan) {
+  require has_bells(limited.town, plan, plan.town.bells())
+  claim every run: Run { limited.runs.has(run) == plan.runs.has(run) }
+  claim limited.duties.size == plan.duties.size
+
+  prove every run in plan.runs { identical(slide(run, plan, plan.town.bells()), run) }
+
+  sliding_gives_the_same_runs(plan, plan.town.bells(), plan.runs, limited)
+  runs_are_distinct(limited)
+  chains.any_order_will_do(plan.duties, plan.runs, limited.runs, plan.atlas)
+  chains.any_order_will_do(limited.duties, limited.runs, plan.runs, plan.atlas)
+}

@@ -14,22 +14,54 @@ pub spec fn set_count(windows: [BellWindow]) -> Int {
 
 pub fn every_set(windows: [BellWindow]) -> List<List<Bell>>? {
   claim (result is none) == (set_count(windows) > 1000)
-  claim if result is some(sets) { every bells: List<Bell> { sets.has(bells) == fit(bells, windows) } }
+  claim if result is some(sets) {
+    every bells: List<Bell> { sets.has(bells) == fit(bells, windows) }
+  }
 
   var sets: List<List<Bell>> = [[]]
-  for window in windows {
+  for done, window in windows {
+    invariant sets.size == set_count(windows[..done]) <= 1000
+    invariant every bells: List<Bell> { sets.has(bells) == fit(bells, windows[..done]) }
+
     choices = bells_in(window)
     if sets.size * choices.size > 1000 { return none }
-    sets = sets.flat_map(bells => choices.map(bell => bells + [bell]))
+    sets = extended(sets, choices)
   }
 
   sets
 }
 
+// Each of these sets with each choice for one more school.
+fn extended(sets: [List<Bell>], choices: [Bell]) -> List<List<Bell>> {
+  claim result.size == sets.size * choices.size
+  claim every bells: List<Bell> {
+    result.has(bells)
+      == (bells.last() is some(last) and choices.has(last) and sets.has(bells[..bells.size - 1]))
+  }
+
+  var longer = List<List<Bell>>()
+  for done, set in sets {
+    invariant longer.size == done * choices.size
+    invariant every bells: List<Bell> {
+      longer.has(bells)
+        == (bells.last() is some(last)
+          and choices.has(last)
+          and sets[..done].has(bells[..bells.size - 1]))
+    }
+
+    longer.append(choices.map(bell => set + [bell]))
+  }
+
+  longer
+}
+
 fn bells_in(window: BellWindow) -> List<Bell> {
   claim every bell: Bell { result.has(bell) == window.has(bell) }
 
-  List.filled_by((window.latest - window.earliest) / bell_step + 1, step => Bell(window.earliest + step * bell_step))
+  List.filled_by(
+    (window.latest - window.earliest) / bell_step + 1,
+    step => Bell(window.earliest + step * bell_step),
+  )
 }
 
 // The best of the plan's own bells and these sets. In a tie it's the one that comes first.
@@ -39,14 +71,27 @@ pub fn best_of(plan: Plan, sets: [List<Bell>]) -> List<Bell> {
   claim every chosen: Plan {
     if has_bells(chosen.town, plan, result) {
       chosen.duties.size <= plan.duties.size and every rival: Plan {
-        if rival.town.has_same_map(plan.town) and sets.has(rival.town.bells()) { chosen.duties.size <= rival.duties.size }
+        if rival.town.has_same_map(plan.town) and sets.has(rival.town.bells()) {
+          chosen.duties.size <= rival.duties.size
+        }
       }
     }
   }
 
   var best = plan.town.bells()
   var best_cost = cost(plan, best)
-  for trial in sets {
+  for done, trial in sets {
+    invariant best == plan.town.bells() or sets.has(best)
+    invariant best_cost.0 <= plan.duties.size and every chosen: Plan {
+      if has_bells(chosen.town, plan, best) { best_cost.0 == chosen.duties.size }
+    }
+
+    invariant every rival: Plan {
+      if rival.town.has_same_map(plan.town) and sets[..done].has(rival.town.bells()) {
+        best_cost.0 <= rival.duties.size
+      }
+    }
+
     trial_cost = cost(plan, trial)
     if trial_cost < best_cost { (best, best_cost) = (trial, trial_cost) }
   }

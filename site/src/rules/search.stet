@@ -67,6 +67,7 @@ pub fn Search.new(plan: Plan) -> Search {
   }
 
   windows = List.filled_by(plan.town.schools.size, school => alarms.window_left(plan, school))
+  prove are_left_by_limits(windows, plan)
   first = retimed(
     plan,
     List.filled_by(windows.size, school => windows[school].nearest(plan.town.schools[school].bell)),
@@ -105,10 +106,13 @@ pub fn Search.try_more(edit self, tries: Size, edit rng: Rng) -> Bool {
   found = match @method {
     :climbing => advice.improve(@best, @windows, tries, edit rng)
     :scouting(from) => {
-      climbed = advice.improve(@best, @windows, tries, edit rng)
       scout = advice.roam(@best, @windows, from, 2 * tries, edit rng)
       @method = :scouting(scout)
-      if buses_needed(@best, scout) < buses_needed(@best, climbed) { scout } else { climbed }
+      if buses_needed(@best, scout) < @best.duties.size {
+        scout
+      } else {
+        advice.improve(@best, @windows, tries, edit rng)
+      }
     }
     :listing(untried) => {
       count = min(tries, untried.size)

@@ -23,7 +23,9 @@ pub data BellWindow { earliest: Bell = earliest_bell, latest: Bell = latest_bell
 // A time before which no child should have to wake.
 pub const earliest_alarm_limit = 6 * hour
 pub const latest_alarm_limit = 8 * hour
-pub type AlarmLimit = Int where earliest_alarm_limit <= it <= latest_alarm_limit and it % bell_step == 0
+
+pub type AlarmLimit = Int
+  where earliest_alarm_limit <= it <= latest_alarm_limit and it % bell_step == 0
 
 pub type RideMinutes = Int where 10 <= it <= 45
 
@@ -81,11 +83,9 @@ pub fn Town.bells(self) -> List<Bell> { @schools.map(school => school.bell) }
 
 // Whether this is the other town with nothing changed but its bells.
 pub spec fn Town.is_retimed(self, other: Town) -> Bool {
-  identical(self, Town { ..other, schools: @schools })
-    and @schools.size == other.schools.size
-    and every number, school in @schools {
-      school == School { ..other.schools[number], bell: school.bell }
-    }
+  @has_same_map(other)
+    and @alarm_limit == other.alarm_limit
+    and every number, school in @schools { school.window == other.schools[number].window }
 }
 
 // Whether this is the other town with nothing changed but its bells and the limits on them.
