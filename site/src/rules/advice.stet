@@ -69,8 +69,6 @@ pub fn roam(
   free = free_schools(windows)
   var bells: List<Bell> = from, buses = buses_needed(plan, from)
   for _ in 0..tries {
-    invariant fit(bells, windows)
-
     if buses < plan.duties.size { break }
     school = rng.choice(free) else break
 

@@ -47,6 +47,7 @@ pub fn window_left(plan: Plan, number: Size) -> BellWindow {
       )
     }
   } by {
+    // It holds in both directions.
     boardings_slide(afresh, plan, number, limit + 45 * 60)
     boardings_slide(
       plan,

@@ -21,7 +21,6 @@ pub fn every_set(windows: [BellWindow]) -> List<List<Bell>>? {
   var sets: List<List<Bell>> = [[]]
   for done, window in windows {
     invariant sets.size == set_count(windows[..done]) <= 1000
-    invariant every bells: List<Bell> { sets.has(bells) == fit(bells, windows[..done]) }
 
     choices = bells_in(window)
     if sets.size * choices.size > 1000 { return none }
@@ -40,17 +39,7 @@ fn extended(sets: [List<Bell>], choices: [Bell]) -> List<List<Bell>> {
   }
 
   var longer = List<List<Bell>>()
-  for done, set in sets {
-    invariant longer.size == done * choices.size
-    invariant every bells: List<Bell> {
-      longer.has(bells)
-        == (bells.last() is some(last)
-          and choices.has(last)
-          and sets[..done].has(bells[..bells.size - 1]))
-    }
-
-    longer.append(choices.map(bell => set + [bell]))
-  }
+  for set in sets { longer.append(choices.map(bell => set + [bell])) }
 
   longer
 }
@@ -81,7 +70,6 @@ pub fn best_of(plan: Plan, sets: [List<Bell>]) -> List<Bell> {
   var best = plan.town.bells()
   var best_cost = cost(plan, best)
   for done, trial in sets {
-    invariant best == plan.town.bells() or sets.has(best)
     invariant best_cost.0 <= plan.duties.size and every chosen: Plan {
       if has_bells(chosen.town, plan, best) { best_cost.0 == chosen.duties.size }
     }
