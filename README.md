@@ -40,23 +40,36 @@ constant can't change unnoticed.
   and then time to drive there.
 - No smaller fleet could drive those runs under that rule.
 - The driving times are those of the shortest ways along the roads, at 45 seconds a block.
+- Limits don't change a plan: the same bells have the same runs, seats and number of buses.
 - Planning always ends, and never panics unless it runs out of memory or stack.
 
-**Of what a parent reads** (commutes.stet, summary.stet, bells.stet, search.stet and hours.stet):
+**Of what a parent reads** (commutes.stet, summary.stet, bells.stet and hours.stet):
 
 - Each child is given the bus, school, boarding time and arrival of their own seat, and wakes 45
   minutes before boarding. Only a child with no seat is given none.
 - A child is said to live too far away just if their ride is over the limit. The direct drive that's
   quoted is the one from their home to their school, and it's over the limit too.
 - The panel's figures are the plan's: its buses, the children with and without seats, those who live
-  too far away, the first alarm, the time by which over half are up, and the longest ride.
+  too far away, those who wake before the alarm limit and their schools, the first alarm, the time
+  by which over half are up, and the longest ride.
 - The fleet that's quoted for other bells, including eight o'clock, is just the one that the town
-  would get if its clocks were turned to them. The spare buses are the eight o'clock fleet less the
-  working one, or none if the bells need more than that.
-- The search changes nothing but the bells, and suggests other bells only if they need fewer buses
-  than the ones that it began with.
+  would get if its clocks were turned to them, windows aside. The spare buses are the eight o'clock
+  fleet less the working one, or none if the bells need more than that.
 - The hours that the map and the schedule show take in every run. They begin at 5:30, unless a run
   starts before that.
+
+**Of limits and the search** (town.stet, alarms.stet, listing.stet and search.stet):
+
+- Every bell is inside its school's window. That's part of a school's type, so anything else is
+  refused by a guard wherever it isn't ruled out by a proof. Moving an end, holding a school and All
+  at eight change windows and bells as Limits says, below.
+- The search changes nothing but the bells. It begins by moving only the schools that wake a child
+  before the alarm limit, and no further than it must. After that it suggests other bells only if
+  they need fewer buses than those.
+- With any bells that it suggests, finished or not, a child wakes before the alarm limit only if
+  their school is at its latest bell.
+- A finished search says that it has the fewest buses just if the limits left 1,000 sets of bells or
+  fewer, and then no bells within the limits need fewer.
 
 **Of building** (roads.stet, building.stet and town.stet):
 
@@ -67,7 +80,7 @@ constant can't change unnoticed.
 - Placing or moving a school never loses a child or changes one's age, and moves only the families
   on its site. They go together to the nearest empty corner that their roads lead to, and each keeps
   its own lot. As long as there is such a corner, none of them loses a seat. A new school costs
-  nobody else a seat.
+  nobody else a seat, and has an open window. One that's moved keeps its own.
 - If nothing in a town stands on anything else, or in the river, then that's still so after a school
   is placed or moved, or homes are added. Building is refused only if the site is wet or taken, the
   school names have run out, or the families there have nowhere to go.
@@ -88,18 +101,23 @@ The proofs stop at the edge of site/src/rules, and take Stet's own library on tr
   check each child's house and stop, and that each bus is at each stop on time.
 - That each tool applies the right change to the thing that it's used on, by the pointer or the
   keys, that the search's bells are the ones that get set, and what makes one step to undo.
+- That the panel's controls set the right limit, that clocks and sliders show their windows and stop
+  at the ends, and the words of the search's closing message. Also that limits don't change which
+  bus drives which run.
 - That every house behind a school can be seen and read, that the shading changes from five to nine
-  and agrees with its legend, and that the sliders stay put as the fleet changes.
+  and agrees with its legend, that the sliders stay put as the fleet and the limits change, and that
+  the schedule's rows can be read and pressed.
 - That a reload keeps the town and its steps, that tabs share them, and that a browser that's short
-  of room keeps as many as fit. A saved town's roads, bells and ride limit are checked as it's read,
+  of room keeps as many as fit. A saved town's roads, bells and limits are checked as it's read,
   but not whether its buildings overlap.
 - That a new town starts with nothing on top of anything else, and with a seat for everyone outside
   its hamlet. Also which junctions are too near the river, and that there are nine school names.
 - That the stack is deep enough for planning, with as many runs as the town has lots. The gate
   tries that natively, and `stet test --js site/src/rules/fleet.tests` as JavaScript.
 - That nothing outside planning and its figures panics.
-- That children share runs at all, and that the search finds better bells. The runs are chosen
-  greedily, so other runs might need fewer buses, and the search may miss the best bells.
+- That children share runs at all, and that the search ends and finds better bells, even within
+  tight limits. The runs are chosen greedily, so other runs might need fewer buses, and among more
+  than 1,000 sets the search may miss the best bells.
 
 Nothing checks how the bells sound, and the page has only been run on Chromium's software GPU.
 
@@ -108,14 +126,15 @@ Nothing checks how the bells sound, and the page has only been run on Chromium's
 - Each school has a window, from its earliest bell to its latest, and its bell is always inside it.
   Moving one end past the other takes that end along, and a bell that's left outside goes to the
   nearer end. A school whose ends are equal is held, however they got so, and its lock opens them.
-- All at eight gives each school its bell that's nearest 8:00. The figure for "if every school starts
-  at eight" ignores windows.
+- All at eight gives each school its bell that's nearest 8:00. The figure for "if every school
+  starts at eight" ignores windows.
 - "Nobody up before" is Off, or from 6:00 to 8:00. It moves no bell and blocks no change. The panel
   counts the children with seats who wake before it, to the second, and marks their schools.
 - The search first moves each marked school to the first bell in its window that wakes nobody too
   early, or else to its latest, and never sets an earlier one. Buses are saved from there.
 - If that leaves 1,000 sets of bells or fewer, it tries them all, and says that it found the fewest.
-  A town of one or two schools has that few even with no limits.
+  A town of one or two schools has that few even with no limits. If the limits leave more, it looks
+  about three times as long before it gives up as it does with none.
 - Limits are part of the town, so they're undone, saved and shared with it. New schools, new towns
   and towns from before there were limits have none.
 
@@ -127,10 +146,10 @@ Nothing checks how the bells sound, and the page has only been run on Chromium's
 - A bus that has no road from the depot spends the night at its first school.
 - A child wakes 45 minutes before boarding. The shading is the mean for the houses nearby. It
   runs from five to nine, and its first color also stands for anything earlier.
-- Except for the alarm limit, the search moves no bell, and makes no step to undo, until it has saved
-  a bus. From then on, between bells that need the same buses, it prefers those nearer 8:30.
+- Except for the alarm limit, the search moves no bell, and makes no step to undo, until it has
+  saved a bus. From then on, between bells that need the same buses, it prefers those nearer 8:30.
 - The schedule's rows are numbered as the captions number the buses. They keep their height, and
-  scroll.
+  scroll, and following a bus brings its row into sight.
 - A school's clock hides the houses on the corner north of it, and a press there turns the clock.
   With Look in hand, the schools fade and their names go, so those houses can be seen and read.
 - The depot grows with the fleet, and past some 55 buses in a yard, the last bays are out of view.
@@ -148,12 +167,13 @@ Nothing checks how the bells sound, and the page has only been run on Chromium's
 It's all in site/src. **rules/** plans the morning in whole seconds: atlas.stet measures the roads,
 routes.stet and runs.stet seat the children, and chains.stet, links.stet and fleet.stet share out
 the buses. fleet_proof.stet says why no fleet is smaller, and bells_proof.stet and chains_proof.stet
-why other bells can be judged without planning again. **scene/** draws the map, starting from
-picture.stet. **state/** has what can change, and **views/** has the markup. The saved town's
-layout is recorded in saved/, so run `stet accept` after changing it.
+why other bells can be judged without planning again. search.stet looks for better ones: alarms.stet
+narrows the windows, and then listing.stet tries every set or advice.stet tries some. **scene/**
+draws the map, starting from picture.stet. **state/** has what can change, and **views/** has the
+markup. The saved town's layout is recorded in saved/, so run `stet accept` after changing it.
 
 The page uses Stet's look, icons, dialog, toasts, tooltips, shortcuts and gestures, and zoomable's
 rules and buttons. It leaves undo, whose steps can't be saved. It leaves zoomable's frame, since
 the map has to be drawn again at each zoom and a drag usually belongs to a tool. It also leaves
 data_table, since the bells are a few sliders and the schedule is a chart, with nothing to sort or
-filter.
+filter. And it leaves range_slider, since a window's end has to be able to push the other along.
