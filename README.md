@@ -6,6 +6,7 @@ The buses leave yellow loops through the dawn, the spare ones drive back to the 
 neighborhood is the color of the sky that its children wake to.
 
 - **Turn a school's clock** to change its bell, or let the page look for better bells.
+- **Move the whole morning.** Earlier and Later move every bell five minutes, with the same buses.
 - **Set limits.** Give a school a window for its bell, hold it where it is, or say that nobody gets
   up before 6:30. The search keeps to them.
 - **Build.** Place and move schools, lay and erase roads, and add homes. Each new town has a hamlet
@@ -137,6 +138,19 @@ Nothing checks how the bells sound, and the page has only been run on Chromium's
   about three times as long before it gives up as it does with none.
 - Limits are part of the town, so they're undone, saved and shared with it. New schools, new towns
   and towns from before there were limits have none.
+
+## Earlier and Later
+
+- A press moves every bell five minutes, as one step to undo, or else it moves none and makes no
+  step. It never changes the number of buses, or any child's bus or length of ride.
+- If a bell would go before 7:00 or past 9:30, nothing moves, and a message names the first such
+  school in the panel. "Nobody up before" doesn't stop a press.
+- **A window stops a press too,** so one held school stops both buttons. The ticket that asked for
+  them doesn't mention windows, but a bell is always inside its own, and a press can't leave one
+  bell behind. The message is the same, and names the first school at that end of its window, unless
+  some bell would go before 7:00 or past 9:30.
+- Only a press that moves the bells ends a search. Like Undo, the buttons wait for a drag on the map
+  to end.
 
 ## What the brief left open
 
