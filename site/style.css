@@ -63,9 +63,9 @@ main {
 canvas:focus-visible ~ .key-hint { display: block; }
 
 /* The panel */
-.panel { grid-area: panel; overflow-y: auto; padding: 1rem 1.1rem; border-right: 1px solid var(--line); }
+.panel { grid-area: panel; overflow-y: auto; padding: 0.6rem 1.1rem; border-right: 1px solid var(--line); }
 .panel h1 { margin: 0; font: 700 1.4rem Georgia, "DejaVu Serif", serif; }
-.panel section, .ride-limit { margin-top: 0.5rem; padding-top: 0.5rem; border-top: 1px solid var(--line); }
+.panel section, .ride-limit { margin-top: 0.4rem; padding-top: 0.4rem; border-top: 1px solid var(--line); }
 .panel p { margin: 0; }
 .motto { font-size: 0.85rem; line-height: 1.3; }
 .fleet p { display: flex; align-items: center; gap: 0.7rem; white-space: nowrap; }
@@ -99,8 +99,12 @@ canvas:focus-visible ~ .key-hint { display: block; }
 .slider input { width: 100%; }
 .bells .row { margin-top: 0.3rem; }
 
+/* Earlier and Later line up with the sliders. Two quick taps are two presses, and not a zoom. */
+.shifts { display: grid; grid-template-columns: 6.4rem 1fr 1fr; align-items: center; gap: 0.4rem; margin-bottom: 4px; }
+.shifts button { height: 24px; min-height: 0; padding: 0; touch-action: manipulation; }
+
 /* A school's slider has its window's ends and its lock underneath. */
-.school { grid-template: "name slider bell" 20px "name window hold" auto / 6.4rem minmax(0, 1fr) 3.2rem; row-gap: 2px; margin-bottom: 4px; }
+.school { grid-template: "name slider bell" 20px "name window hold" auto / 6.4rem minmax(0, 1fr) 3.2rem; row-gap: 2px; margin-bottom: 3px; }
 .school > span { grid-area: name; }
 .school input { grid-area: slider; position: relative; height: 20px; min-height: 0; margin: 0; }
 .window { grid-area: window; display: flex; align-items: center; justify-content: space-between; color: var(--muted-foreground); font-size: 0.75rem; }
@@ -148,7 +152,9 @@ dialog.help { width: 52rem; max-width: calc(100vw - 2rem); }
 /* On a phone, the panel goes below the map and the page scrolls. */
 @media (max-width: 50rem) {
   main { grid-template: "toolbar" auto "map" min(88vw, 75dvh) "timeline" auto "panel" auto / minmax(0, 1fr); height: auto; }
-  .panel { border: 0; padding-top: 0.4rem; }
+  .panel { border: 0; padding-block: 0.4rem 1rem; }
+  .shifts { margin-bottom: 0.6rem; }
+  .shifts button { height: 40px; }
   .school { grid-template-rows: 28px auto; margin-bottom: 0.6rem; }
   .school input { height: 28px; }
   .window select, .hold { height: 36px; font-size: 1rem; }

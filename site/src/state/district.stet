@@ -5,6 +5,7 @@ import storage
 import ../rules/founding
 import ../rules/history { History }
 import ../rules/plan { Plan }
+import ../rules/shifting { Shift }
 import ../rules/summary { Summary }
 import ../rules/town { AlarmLimit, BellWindow, RideMinutes, Town }
 import ./tools
@@ -129,6 +130,12 @@ pub fn start_all_at_eight() {
   var town = @plan.town
   town.start_all_at_eight()
   change_to(town)
+}
+
+// It starts from the latest town, in case another tab has changed that.
+pub fn shift_bells(shift: Shift) {
+  settle()
+  change_to(shifting.shifted(@settled, shift))
 }
 
 pub fn found_another() {

@@ -8,6 +8,7 @@ import ../state/advisor
 import ../state/district
 import ./legend { Legend }
 import ./limits { AlarmSlider, EarlyCount, EarlyMark, WindowBand, WindowControls }
+import ./shifts { ShiftButtons }
 
 pub view Panel() {
   <aside class="panel">
@@ -83,6 +84,7 @@ view Children() {
 
 view Bells() {
   <section class="bells" aria-label="Bells">
+    <ShiftButtons/>
     for number, school in district.plan.town.schools key school.name {
       <BellSlider number={number} school={school}/>
     }
