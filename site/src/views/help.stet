@@ -65,6 +65,10 @@ pub view Help() {
         "The lock holds a school at its bell, and a second press opens its window fully."
       </p>
       <p>
+        "Earlier and Later move every bell five minutes, with the same buses. "
+        "If one would leave its window, none moves."
+      </p>
+      <p>
         "Setting “Nobody up before” moves no bell, but an alarm clock marks each school that wakes children sooner. "
         "Find better bells first makes those late enough, as far as their windows allow, even if that costs buses. "
         "Then it saves buses within your limits."

@@ -21,6 +21,7 @@ test "help opens from the toolbar, and closes again" {
   expect tab.has_text(css("dialog"), "Choose Look, or press 8")
   expect tab.has_text(css("dialog"), "stays in its window")
     and tab.has_text(css("dialog"), "Nobody up before")
+  expect tab.has_text(css("dialog"), "Earlier and Later move every bell five minutes")
   tab.click("Back to the town")
   expect tab.count(css("dialog")) == 0
 }
