@@ -155,6 +155,7 @@ dialog.help { width: 52rem; max-width: calc(100vw - 2rem); }
   .panel { border: 0; padding-block: 0.4rem 1rem; }
   .shifts { margin-bottom: 0.6rem; }
   .shifts button { height: 40px; }
+  .toasts.on-top { --toasts-inset: 1rem 1rem auto auto; }
   .school { grid-template-rows: 28px auto; margin-bottom: 0.6rem; }
   .school input { height: 28px; }
   .window select, .hold { height: 36px; font-size: 1rem; }

@@ -5,6 +5,7 @@ import widgets/tooltips
 import ./views/help { Help }
 import ./views/map { TownMap }
 import ./views/panel { Panel }
+import ./views/shifts
 import ./views/timeline { Timeline }
 import ./views/toolbar { Toolbar }
 
@@ -15,7 +16,7 @@ view Page() {
     <TownMap/>
     <Timeline/>
     <Help/>
-    <toasts.ToastList/>
+    <toasts.ToastList class.on-top={shifts.needs_messages_on_top}/>
     <tooltips.Tooltips/>
   </main>
 }

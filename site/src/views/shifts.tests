@@ -194,3 +194,69 @@ test "the buttons wait for a drag on the map to end" {
   tab.pointer_up()
   expect tab.is_enabled("Earlier") and tab.is_enabled("Later")
 }
+
+test "the keys press both buttons, which keep the focus even when they're refused" {
+  set_time_limit(4m)
+  tab = open_tab("/")
+  tab.focus("Earlier")
+  for _ in 0..7 { tab.press("enter") }
+  expect bells(tab)[0] == "7:00" and has_refused(tab) and tab.is_focused("Earlier")
+  for key in ["tab", "space", "space"] { tab.press(key) }
+  expect bells(tab)[0] == "7:10" and tab.is_focused("Later")
+  tab.press("ctrl+z")
+  expect bells(tab)[0] == "7:05"
+}
+
+test "the buttons stay put through the whole day, in a panel that needn't scroll" {
+  set_time_limit(6m)
+  tab = open_tab("/")
+  tab.resize(1300, 800)
+  set_alarm_limit(tab, 6, 30)
+  before = tab.bounding_boxes(css(".shifts button, h1"))
+  tab.scroll_by(css(".panel"), 0.0, 100.0)
+  for (button, times) in [("Later", 12), ("Earlier", 18)] {
+    for _ in 0..times {
+      tab.click(button)
+      expect tab.bounding_boxes(css(".shifts button, h1")) == before
+    }
+  }
+
+  expect bells(tab)[0] == "7:00" and has_refused(tab)
+}
+
+// The look shrinks a button about its middle while it's pressed, and that lingers after a tap.
+fn middles(boxes: [test_tabs.BoundingBox]) -> List<Text> {
+  boxes.map(
+    box => "{(box.x + box.width / 2.0).to_fixed(1)}, {(box.y + box.height / 2.0).to_fixed(1)}"
+  )
+}
+
+test "on a phone, a finger can press again and again, and no message covers the buttons" {
+  set_time_limit(6m)
+  tab = test_tabs.open_blank_tab()
+  tab.add_touch_screen()
+  tab.resize(320, 640)
+  tab.visit("/")
+
+  // Scrolling from one end of the panel or the other leaves the buttons at that edge of the window.
+  is_low = each(true, false)
+  if not is_low {
+    tab.tap("Hold Fir")
+    tab.tap("Hold Fir")
+  }
+
+  tab.tap("Earlier")
+  buttons = tab.bounding_boxes(css(".shifts button"))
+  expect buttons.all(box => min(box.width, box.height) >= 36.0)
+  expect if is_low { buttons[0].y > 560.0 } else { buttons[0].y < 160.0 }
+
+  for _ in 0..8 { tab.tap("Earlier") }
+  wait(500ms)
+  messages = tab.bounding_boxes(css(".toast"))
+  expect bells(tab)[0] == "7:00" and messages.size == 3
+  expect buttons.all(button => not messages.any(message => message.overlaps(button)))
+  tab.tap("Later")
+  expect bells(tab)[0] == "7:05"
+  expect middles(tab.bounding_boxes(css(".shifts button"))) == middles(buttons)
+  expect not tab.overflows_horizontally(css(".panel"))
+}
