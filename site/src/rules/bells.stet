@@ -1,7 +1,7 @@
 // Asks what other bells would do to a plan.
 import ./chains { are_distinct }
 import ./plan { Plan }
-import ./runs { Run }
+import ./runs { Run, are_delayed, goes_first }
 import ./town { Bell, Town, eight_o_clock }
 
 part bells_proof
@@ -71,4 +71,28 @@ pub proof fn limits_change_no_run(plan: Plan, limited: Plan) {
   runs_are_distinct(limited)
   chains.any_order_will_do(plan.duties, plan.runs, limited.runs, plan.atlas)
   chains.any_order_will_do(limited.duties, limited.runs, plan.runs, plan.atlas)
+}
+
+// If every bell moves by the same time, so does every run, and each keeps its number and its bus.
+pub proof fn runs_move_together(plan: Plan, moved: Plan, seconds: Int) {
+  require moved.town.has_same_map(plan.town)
+  require every number, school in moved.town.schools {
+    school.bell == plan.town.schools[number].bell + seconds
+  }
+
+  claim are_delayed(moved.runs, plan.runs, seconds)
+  claim identical(moved.duties, plan.duties) and identical(moved.atlas, plan.atlas)
+
+  bells = moved.town.bells()
+  slid = plan.runs.map(run => slide(run, plan, bells))
+  sliding_gives_the_same_runs(plan, bells, slid, moved)
+  prove are_delayed(slid, plan.runs, seconds)
+  prove every number, run in plan.runs {
+    runs.rank(slid[number], moved.town, plan.atlas) == runs.rank(run, plan.town, plan.atlas)
+  } by {
+    runs.runs_slide_with_bells(run, slid[number], plan.town, moved.town, plan.atlas)
+  }
+
+  same_members_sorted(slid, moved.runs, (a, b) => goes_first(a, b, moved.town, plan.atlas))
+  chains.a_delay_changes_no_duty(plan.runs, moved.runs, plan.atlas, seconds)
 }

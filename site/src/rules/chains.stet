@@ -2,7 +2,7 @@
 import ./atlas { Atlas }
 import ./fleet { Duty, has_each_once }
 import ./routes { has_time }
-import ./runs { Run }
+import ./runs { Run, are_delayed }
 import ./town { day, minute }
 
 part chains_proof
@@ -48,6 +48,7 @@ pub fn chain(runs: [Run], atlas: Atlas) -> List<Duty> {
   proved require are_in_order(runs)
   claim never panics except ["deep recursion"]
   claim is_fleet_for(result, runs, atlas)
+  claim identical(result, fleet.smallest(runs.map(run => followers_of(run, runs, atlas))))
   claim every duty in result { not duty.is_empty() }
   claim every rival: List<Duty> {
     if is_fleet_for(rival, runs, atlas) { result.size <= rival.size }
@@ -71,12 +72,24 @@ fn followers_of(first: Run, runs: [Run], atlas: Atlas) -> List<Size> {
   }
 
   claim every number, run in runs { result.has(number) == can_follow(first, run, atlas) }
+  claim result.strictly_sorted(
+    (a, b) => (gap(first, a, runs, atlas), a) < (gap(first, b, runs, atlas), b)
+  )
 
   var followers = List<Size>()
   for number, run in runs {
+    invariant followers.strictly_sorted((a, b) => a < b)
+      and every done in followers { done < number }
+
     drive = atlas.drive(first.site, run.first_stop()) else continue
     if first.arrival() + unloading_seconds + drive <= run.start { followers.push(number) }
   }
 
   followers.sorted_by(number => atlas.drive(first.site, runs[number].first_stop()) else 0)
+}
+
+// How long a bus drives empty from one run to the run of that number.
+spec fn gap(first: Run, number: Size, runs: [Run], atlas: Atlas) -> Int {
+  pickup = runs.get(number)?.route.pickups.first() else return 0
+  atlas.drive(first.site, pickup.rider.home) else 0
 }

@@ -43,3 +43,33 @@ proof fn counts_are_kept(duties: [Duty], places: [Size], number: Size) {
       .sum(duty => duty.count(other => other == places[number]))
     == duties.sum(duty => duty.count(other => other == number))
 }
+
+// Runs that all move by the same time are shared out among the buses just as they were.
+pub proof fn a_delay_changes_no_duty(runs: [Run], delayed: [Run], atlas: Atlas, seconds: Int) {
+  require are_in_order(runs) and are_in_order(delayed) and are_delayed(delayed, runs, seconds)
+  claim identical(chain(delayed, atlas), chain(runs, atlas))
+
+  prove every number, run in runs {
+    identical(followers_of(delayed[number], delayed, atlas), followers_of(run, runs, atlas))
+  } by {
+    prove every other: Size {
+      gap(delayed[number], other, delayed, atlas) == gap(run, other, runs, atlas)
+    }
+
+    same_members_sorted(
+      followers_of(delayed[number], delayed, atlas),
+      followers_of(run, runs, atlas),
+      (a, b) => (gap(run, a, runs, atlas), a) < (gap(run, b, runs, atlas), b),
+    )
+  }
+
+  prove identical(
+    delayed.map(run => followers_of(run, delayed, atlas)),
+    runs.map(run => followers_of(run, runs, atlas)),
+  )
+
+  prove identical(
+    fleet.smallest(delayed.map(run => followers_of(run, delayed, atlas))),
+    fleet.smallest(runs.map(run => followers_of(run, runs, atlas))),
+  )
+}

@@ -1,4 +1,5 @@
 // What a plan means for each child.
+import ./fleet
 import ./plan { Plan }
 import ./routes { seats_on }
 import ./runs { Run, seats_for }
@@ -116,5 +117,30 @@ pub proof fn a_long_ride_is_explained(plan: Plan, child: Size, commute: Commute)
       and plan.town.children.get(child) is some(rider)
       and plan.town.schools.get(commute.school) is some(school)
       and plan.atlas.drive(rider.home, school.site) == direct
+  }
+}
+
+// A plan gives a child just one bus, school and ride.
+pub proof fn only_one_is_true(plan: Plan, child: Size, one: Commute, other: Commute) {
+  require is_true_of(one, child, plan) and is_true_of(other, child, plan)
+  claim one == other
+
+  prove every first, run in plan.runs {
+    every second, rival in plan.runs {
+      if is_ridden_on(one, child, run, plan) and is_ridden_on(other, child, rival, plan) {
+        first == second and one == Commute { ..other, bus: one.bus }
+      }
+    }
+  } by {
+    prove seats_on(run.route, child) >= 1 and seats_on(rival.route, child) >= 1
+    prove seats_for(plan.runs, child) <= 1
+    prove first == second
+    prove seats_on(run.route, child) <= 1
+  }
+
+  prove every number in plan.duties[one.bus] {
+    if plan.duties[other.bus].has(number) { one.bus == other.bus }
+  } by {
+    fleet.a_run_has_one_bus(plan.duties, plan.runs.size, number, one.bus, other.bus)
   }
 }

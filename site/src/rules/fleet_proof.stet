@@ -115,3 +115,14 @@ proof fn one_more_in_duty(duty: [Size], weights: [Int], run: Int) {
   claim weigh(duty, weights, run + 1)
     == weigh(duty, weights, run) + weights[run] * duty.count(other => other == run)
 }
+
+pub proof fn a_run_has_one_bus(duties: [Duty], run_count: Int, run: Int, one: Size, other: Size) {
+  require has_each_once(duties, run_count) and 0 <= run < run_count
+  require one < duties.size and other < duties.size
+  require duties[one].any(number => number == run) and duties[other].any(number => number == run)
+  claim one == other
+
+  prove duties.sum(duty => duty.count(number => number == run)) == 1
+  prove duties[one].count(number => number == run) >= 1
+  prove duties[other].count(number => number == run) >= 1
+}

@@ -20,6 +20,11 @@ pub type Plan {
   // The atlas and the runs depend on nothing but the town.
   claim identical(@atlas, Atlas(@town.roads))
   claim every run: Run { @runs.has(run) == is_laid_out(run, @town, @atlas) }
+  // So do the order of the runs, even in a tie, and which bus drives which.
+  claim every later, run in @runs {
+    every earlier in 0..later { runs.goes_first(@runs[earlier], run, @town, @atlas) }
+  }
+  claim chains.are_in_order(@runs) and identical(@duties, chains.chain(@runs, @atlas))
   // Each child who has a road to school has exactly one seat, and the others have none.
   claim every number, child in @town.children {
     seats_for(@runs, number) == Int(school_for(child, @town.schools, @atlas) is not none)

@@ -18,6 +18,14 @@ pub fn Run.first_stop(self) -> Junction { @route.pickups[0].rider.home }
 
 pub fn Run.arrival(self) -> Int { @start + @route.seconds }
 
+// The same runs in the same order, each that many seconds later.
+pub spec fn are_delayed(runs: [Run], others: [Run], seconds: Int) -> Bool {
+  runs.size == others.size and every number, run in runs {
+    identical(run, Run { ..others[number], start: run.start })
+      and run.start == others[number].start + seconds
+  }
+}
+
 // The nearest school by road that teaches children of this age, if a road leads to any. In a tie
 // it's the older one.
 pub fn school_for(child: Child, schools: [School], atlas: Atlas) -> Size? {
@@ -89,6 +97,25 @@ pub spec fn is_laid_out(run: Run, town: Town, atlas: Atlas) -> Bool {
     }
 }
 
+// Where a run comes in `lay_out`'s list: by its school, and then by its place among that school's.
+// That settles the order of runs which start together, and bells have no part in it.
+pub spec fn rank(run: Run, town: Town, atlas: Atlas) -> (Int, Int) {
+  if run.school >= town.schools.size { return (run.school, 0) }
+  (run.school, routes_to(run.school, town, atlas).find(run.route) else 0)
+}
+
+// The order of a plan's runs.
+pub spec fn goes_first(run: Run, other: Run, town: Town, atlas: Atlas) -> Bool {
+  run.start < other.start
+    or (run.start == other.start and rank(run, town, atlas) < rank(other, town, atlas))
+}
+
+pub spec fn are_ranked(runs: [Run], town: Town, atlas: Atlas) -> Bool {
+  every later, run in runs {
+    every earlier in 0..later { rank(runs[earlier], town, atlas) < rank(run, town, atlas) }
+  }
+}
+
 // How long before the bell a school's bus pulls up.
 fn lead(place: Size) -> Int { bell_margin + place % arrival_slots * arrival_gap }
 
@@ -96,6 +123,7 @@ fn lead(place: Size) -> Int { bell_margin + place % arrival_slots * arrival_gap 
 pub fn lay_out(town: Town, atlas: Atlas) -> List<Run> {
   claim never panics
   claim every run: Run { result.has(run) == is_laid_out(run, town, atlas) }
+  claim are_ranked(result, town, atlas)
   claim every run in result { serves(run, town, atlas) }
   claim every number, child in town.children {
     seats_for(result, number) == Int(school_for(child, town.schools, atlas) is not none)
@@ -103,6 +131,7 @@ pub fn lay_out(town: Town, atlas: Atlas) -> List<Run> {
 
   var runs = List<Run>()
   for school in 0..town.schools.size {
+    invariant are_ranked(runs, town, atlas) and every run in runs { run.school < school }
     invariant every number, child in town.children {
       seats_for(runs, number)
         == Int(school_for(child, town.schools, atlas) is some(chosen) and chosen < school)
@@ -120,6 +149,7 @@ fn runs_to(school: Size, town: Town, atlas: Atlas) -> List<Run> {
     result.has(run) == (run.school == school and is_laid_out(run, town, atlas))
   }
 
+  claim every place, run in result { rank(run, town, atlas) == (school, place) }
   claim every run in result { serves(run, town, atlas) }
   claim every number, child in town.children {
     seats_for(result, number) == Int(school_for(child, town.schools, atlas) == school)
@@ -127,6 +157,13 @@ fn runs_to(school: Size, town: Town, atlas: Atlas) -> List<Run> {
 
   (site, bell) = (town.schools[school].site, town.schools[school].bell)
   grouped = routes_to(school, town, atlas)
+
+  // If a route were listed twice, its first child would have two seats.
+  prove every place, route in grouped { grouped.find(route) == place } by {
+    child = route.pickups[0].rider.child
+    prove seats_on(route, child) >= 1 and grouped.sum(other => seats_on(other, child)) <= 1
+  }
+
   var runs = List<Run>()
   for place, route in grouped {
     invariant runs.size == place and every done, run in runs {
@@ -199,6 +236,7 @@ pub proof fn runs_slide_with_bells(run: Run, slid: Run, town: Town, retimed: Tow
   require identical(slid, Run { ..run, start: slid.start })
   require slid.start - retimed.schools[run.school].bell == run.start - town.schools[run.school].bell
   claim is_laid_out(slid, retimed, atlas) == is_laid_out(run, town, atlas)
+  claim rank(slid, retimed, atlas) == rank(run, town, atlas)
 
   routes_ignore_bells(run.school, town, retimed, atlas)
 }

@@ -1,7 +1,5 @@
 import ./bells { buses_at_eight }
-import ./commutes { Commute }
 import ./founding
-import ./plan { Plan }
 import ./town { BellWindow, RideMinutes, clock_text, earliest_bell, hour, latest_bell }
 
 const first_town = founding.found(1)

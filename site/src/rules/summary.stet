@@ -41,6 +41,14 @@ pub fn Summary.of(plan: Plan) -> Summary {
   claim if result.middle_waking is some(time) { is_middle(time, alarms) } else { alarms.is_empty() }
 
   seated = commutes.of(plan).filter_map(commute => commute)
+
+  // So no ride's length overflows.
+  prove every child, item in told {
+    if item is some(commute) { 0 < commute.boards <= commute.arrives }
+  } by {
+    if item is some(commute) { commutes.a_morning_is_in_order(plan, child, commute) }
+  }
+
   wakings = seated.map(commute => commute.wakes()).sorted()
   prove seated.map(commute => commute.wakes()) == alarms
   proof half_are_up(wakings, alarms)
