@@ -33,7 +33,6 @@ pub fn buses_needed(plan: Plan, bells: [Bell]) -> Size {
     if has_bells(afresh.town, plan, bells) { duties.size == afresh.duties.size }
   } by {
     sliding_gives_the_same_runs(plan, bells, slid, afresh)
-    runs_are_distinct(afresh)
     chains.any_order_will_do(duties, slid, afresh.runs, plan.atlas)
     chains.any_order_will_do(afresh.duties, afresh.runs, slid, plan.atlas)
   }
@@ -65,10 +64,7 @@ pub proof fn limits_change_no_run(plan: Plan, limited: Plan) {
   claim every run: Run { limited.runs.has(run) == plan.runs.has(run) }
   claim limited.duties.size == plan.duties.size
 
-  prove every run in plan.runs { identical(slide(run, plan, plan.town.bells()), run) }
-
   sliding_gives_the_same_runs(plan, plan.town.bells(), plan.runs, limited)
-  runs_are_distinct(limited)
   chains.any_order_will_do(plan.duties, plan.runs, limited.runs, plan.atlas)
   chains.any_order_will_do(limited.duties, limited.runs, plan.runs, plan.atlas)
 }

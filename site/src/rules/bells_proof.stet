@@ -10,7 +10,6 @@ proof fn sliding_gives_the_same_runs(plan: Plan, bells: [Bell], slid: [Run], afr
   claim identical(afresh.atlas, plan.atlas) and are_distinct(slid)
   claim every run: Run { slid.has(run) == afresh.runs.has(run) }
 
-  runs_are_distinct(plan)
   moved = plan.runs.map(run => slide(run, plan, bells))
   prove every number, run in plan.runs { afresh.runs.has(moved[number]) } by {
     runs.runs_slide_with_bells(run, moved[number], plan.town, afresh.town, plan.atlas)
@@ -20,17 +19,5 @@ proof fn sliding_gives_the_same_runs(plan: Plan, bells: [Bell], slid: [Run], afr
   prove every run in afresh.runs { moved.has(run) } by {
     back = Run { ..run, start: run.start - bells[run.school] + plan.town.schools[run.school].bell }
     runs.runs_slide_with_bells(back, run, plan.town, afresh.town, plan.atlas)
-  }
-}
-
-// If a run were listed twice, its first child would have two seats.
-proof fn runs_are_distinct(plan: Plan) {
-  claim are_distinct(plan.runs)
-
-  prove every later, run in plan.runs {
-    every earlier in 0..later { not identical(plan.runs[earlier], run) }
-  } by {
-    child = run.route.pickups[0].rider.child
-    prove seats_on(run.route, child) >= 1 and seats_for(plan.runs, child) <= 1
   }
 }

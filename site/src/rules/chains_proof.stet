@@ -52,10 +52,6 @@ pub proof fn a_delay_changes_no_duty(runs: [Run], delayed: [Run], atlas: Atlas, 
   prove every number, run in runs {
     identical(followers_of(delayed[number], delayed, atlas), followers_of(run, runs, atlas))
   } by {
-    prove every other: Size {
-      gap(delayed[number], other, delayed, atlas) == gap(run, other, runs, atlas)
-    }
-
     same_members_sorted(
       followers_of(delayed[number], delayed, atlas),
       followers_of(run, runs, atlas),
@@ -66,10 +62,5 @@ pub proof fn a_delay_changes_no_duty(runs: [Run], delayed: [Run], atlas: Atlas, 
   prove identical(
     delayed.map(run => followers_of(run, delayed, atlas)),
     runs.map(run => followers_of(run, runs, atlas)),
-  )
-
-  prove identical(
-    fleet.smallest(delayed.map(run => followers_of(run, delayed, atlas))),
-    fleet.smallest(runs.map(run => followers_of(run, runs, atlas))),
   )
 }

@@ -123,6 +123,4 @@ pub proof fn a_run_has_one_bus(duties: [Duty], run_count: Int, run: Int, one: Si
   claim one == other
 
   prove duties.sum(duty => duty.count(number => number == run)) == 1
-  prove duties[one].count(number => number == run) >= 1
-  prove duties[other].count(number => number == run) >= 1
 }

@@ -85,6 +85,5 @@ pub proof fn a_shift_keeps_a_ride(
 
   bells.runs_move_together(before, after, seconds)
   moved = Commute { ..was, boards: was.boards + seconds, arrives: was.arrives + seconds }
-  prove is_true_of(moved, child, after)
   commutes.only_one_is_true(after, child, moved, now)
 }
