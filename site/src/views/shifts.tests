@@ -2,8 +2,8 @@ import json
 import shading { vec2 }
 import test_tabs { BrowserTab, css, open_tab, wait }
 import ../looking {
-  bells, drag_on_map, first_land, first_town, fleet, open_town, point_at, set_alarm_limit,
-  set_window, window_of,
+  bells, brightness, color_on_grid, color_on_map, drag_on_map, first_land, first_town, fleet,
+  look_at_time, open_town, point_at, redraw, set_alarm_limit, set_window, window_of,
 }
 import ../rules/town { hour, minute }
 import ../scene/houses
@@ -38,6 +38,25 @@ test "Later moves every bell and alarm but no bus, and Earlier is a second step"
   expect bells(tab)[0] == "7:35"
   tab.click("Undo")
   expect all_bells(tab) == first_bells and tab.is_disabled("Undo")
+}
+
+test "the schedule, the shading and the clocks follow the bells" {
+  set_time_limit(6m)
+  tab = open_town()
+  look_at_time(tab, 9 * hour + 50 * minute)
+  (bars, shade) = (tab.bounding_boxes(css(".run, .bell")), color_on_grid(tab, 7.5, 7.5))
+  press(tab, "Later", 6)
+  redraw(tab)
+
+  // The schedule is nine half hours wide.
+  half_hour = tab.bounding_box(css(".schedule")).width / 9.0
+  for number, bar in tab.bounding_boxes(css(".run, .bell")) {
+    expect (bar.x - bars[number].x - half_hour).abs() < 0.5 and bar.y == bars[number].y
+  }
+
+  // The teenagers wake to a redder sky, and Alder's minute hand has gone from down to up.
+  expect color_on_grid(tab, 7.5, 7.5).r > shade.r + 20
+  expect brightness(color_on_map(tab, clock_of(first_town, 0) - vec2(0, 0.2))) < 400
 }
 
 test "the alarm limit stops no press, and its count and mark follow the bells" {
