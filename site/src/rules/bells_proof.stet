@@ -1,9 +1,6 @@
 // Why sliding a plan's runs gives the runs that planning afresh would.
 part of bells
 
-import ./routes { seats_on }
-import ./runs { seats_for }
-
 proof fn sliding_gives_the_same_runs(plan: Plan, bells: [Bell], slid: [Run], afresh: Plan) {
   require has_bells(afresh.town, plan, bells)
   require is_permutation(slid, plan.runs.map(run => slide(run, plan, bells)))
