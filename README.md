@@ -41,7 +41,7 @@ constant can't change unnoticed.
   and then time to drive there.
 - No smaller fleet could drive those runs under that rule.
 - The driving times are those of the shortest ways along the roads, at 45 seconds a block.
-- Limits don't change a plan: the same bells have the same runs, seats and number of buses.
+- Limits don't change a plan: the same bells have the same runs, seats and buses.
 - Planning always ends, and never panics unless it runs out of memory or stack.
 
 **Of what a parent reads** (commutes.stet, summary.stet, bells.stet and hours.stet):
@@ -71,6 +71,15 @@ constant can't change unnoticed.
   their school is at its latest bell.
 - A finished search says that it has the fewest buses just if the limits left 1,000 sets of bells or
   fewer, and then no bells within the limits need fewer.
+
+**Of Earlier and Later** (shifting.stet):
+
+- The town that a press asks for has every bell moved by the same five minutes, and nothing else
+  changed. It's refused just if a bell would leave its window, which is 7:00 to 9:30 at its widest,
+  and the school that's named is the first such, as set out below.
+- Moving every bell by the same time changes neither the number of buses nor the number that eight
+  o'clock would take. Nobody gains or loses a seat. Each child keeps their bus's number, their
+  school and their length of ride, and boards and arrives just that much earlier or later.
 
 **Of building** (roads.stet, building.stet and town.stet):
 
@@ -103,8 +112,9 @@ The proofs stop at the edge of site/src/rules, and take Stet's own library on tr
 - That each tool applies the right change to the thing that it's used on, by the pointer or the
   keys, that the search's bells are the ones that get set, and what makes one step to undo.
 - That the panel's controls set the right limit, that clocks and sliders show their windows and stop
-  at the ends, and the words of the search's closing message. Also that limits don't change which
-  bus drives which run.
+  at the ends, and the words of the search's closing message.
+- That Earlier and Later set the town that they ask for, or else leave it and Redo alone, and the
+  words of their message. Also that they stay put, and work by the keys and by touch.
 - That every house behind a school can be seen and read, that the shading changes from five to nine
   and agrees with its legend, that the sliders stay put as the fleet and the limits change, and that
   the schedule's rows can be read and pressed.
@@ -151,6 +161,8 @@ Nothing checks how the bells sound, and the page has only been run on Chromium's
   some bell would go before 7:00 or past 9:30.
 - Only a press that moves the bells ends a search. Like Undo, the buttons wait for a drag on the map
   to end.
+- On a phone, the message comes at the top of the window if the buttons are in its lower half, so as
+  not to cover them.
 
 ## What the brief left open
 
@@ -182,9 +194,10 @@ It's all in site/src. **rules/** plans the morning in whole seconds: atlas.stet 
 routes.stet and runs.stet seat the children, and chains.stet, links.stet and fleet.stet share out
 the buses. fleet_proof.stet says why no fleet is smaller, and bells_proof.stet and chains_proof.stet
 why other bells can be judged without planning again. search.stet looks for better ones: alarms.stet
-narrows the windows, and then listing.stet tries every set or advice.stet tries some. **scene/**
-draws the map, starting from picture.stet. **state/** has what can change, and **views/** has the
-markup. The saved town's layout is recorded in saved/, so run `stet accept` after changing it.
+narrows the windows, and then listing.stet tries every set or advice.stet tries some. shifting.stet
+moves them all at once. **scene/** draws the map, starting from picture.stet. **state/** has what
+can change, and **views/** has the markup. The saved town's layout is recorded in saved/, so run
+`stet accept` after changing it.
 
 The page uses Stet's look, icons, dialog, toasts, tooltips, shortcuts and gestures, and zoomable's
 rules and buttons. It leaves undo, whose steps can't be saved. It leaves zoomable's frame, since
