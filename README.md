@@ -27,9 +27,10 @@ To run it:
 
 ### Proved
 
-**Of every plan,** for any roads, homes, schools and bells. These are the claims on `Plan`, in
-site/src/rules/plan.stet. promises.stet proves them again with the numbers below written out, so a
-constant can't change unnoticed.
+The proofs cover the rules in site/src/rules, and take Stet's own library on trust. That the
+controls ask for the right change, and that the page shows and saves the answer, is only tested.
+
+**Of every plan,** for any town (plan.stet, promises.stet and bells.stet):
 
 - A child who has any road to a school for their age has exactly one seat, on a run from their own
   corner to the nearest such school. A child with no road has none.
@@ -41,18 +42,19 @@ constant can't change unnoticed.
   and then time to drive there.
 - No smaller fleet could drive those runs under that rule.
 - The driving times are those of the shortest ways along the roads, at 45 seconds a block.
-- Limits don't change a plan: the same bells have the same runs, seats and buses.
+- A school's window and "Nobody up before" don't change a plan: with the same bells, it has the same
+  runs, seats and buses.
 - Planning always ends, and never panics unless it runs out of memory or stack.
 
 **Of what a parent reads** (commutes.stet, summary.stet, bells.stet and hours.stet):
 
 - Each child is given the bus, school, boarding time and arrival of their own seat, and wakes 45
   minutes before boarding. Only a child with no seat is given none.
-- A child is said to live too far away just if their ride is over the limit. The direct drive that's
-  quoted is the one from their home to their school, and it's over the limit too.
+- The children who are said to live too far away are exactly those whose ride is over the ride
+  limit. The direct drive that's quoted is from their home to their school, and is over it too.
 - The panel's figures are the plan's: its buses, the children with and without seats, those who live
-  too far away, those who wake before the alarm limit and their schools, the first alarm, the time
-  by which over half are up, and the longest ride.
+  too far away, those who wake before the alarm limit ("Nobody up before") and their schools, the
+  first alarm, the time by which over half are up, and the longest ride.
 - The fleet that's quoted for other bells, including eight o'clock, is just the one that the town
   would get if its clocks were turned to them, windows aside. The spare buses are the eight o'clock
   fleet less the working one, or none if the bells need more than that.
@@ -61,48 +63,45 @@ constant can't change unnoticed.
 
 **Of limits and the search** (town.stet, alarms.stet, listing.stet and search.stet):
 
-- Every bell is inside its school's window. That's part of a school's type, so anything else is
-  refused by a guard wherever it isn't ruled out by a proof. Moving an end, holding a school and All
-  at eight change windows and bells as Limits says, below.
+- Every bell is from 7:00 to 9:30, in steps of five minutes, and inside its school's window. Where
+  that isn't proved, it's checked each time a bell is set.
+- Moving one end of a window, holding a school and All at eight each do what Limits says, below.
 - The search changes nothing but the bells. It begins by moving only the schools that wake a child
   before the alarm limit, and no further than it must. After that it suggests other bells only if
   they need fewer buses than those.
 - With any bells that it suggests, finished or not, a child wakes before the alarm limit only if
   their school is at its latest bell.
-- A finished search says that it has the fewest buses just if the limits left 1,000 sets of bells or
-  fewer, and then no bells within the limits need fewer.
+- If the limits leave 1,000 sets of bells or fewer, a finished search has the fewest buses of them
+  all, and says so. With more sets it never says so, and may miss the best.
 
 **Of Earlier and Later** (shifting.stet):
 
-- The town that a press asks for has every bell moved by the same five minutes, and nothing else
-  changed. It's refused just if a bell would leave its window, which is 7:00 to 9:30 at its widest,
-  and the school that's named is the first such, as set out below.
+- A press moves every bell by the same five minutes, and changes nothing else. If any bell would
+  leave its window, and only then, it moves none. Which school it then names is proved too, and is
+  set out below.
 - Moving every bell by the same time changes neither the number of buses nor the number that eight
   o'clock would take. Nobody gains or loses a seat. Each child keeps their bus's number, their
   school and their length of ride, and boards and arrives just that much earlier or later.
 
-**Of building** (roads.stet, building.stet and town.stet):
+**Of building** (roads.stet and building.stet):
 
 - A road joins two neighboring junctions, and runs both ways. Laying one joins its two ends by the
   fewest blocks, and changes no other road. Removing a block leaves the rest alone.
-- A bell is from 7:00 to 9:30, in steps of five minutes. That's its type, so a time in between is
-  refused by a guard wherever it isn't ruled out by a proof.
 - Placing or moving a school never loses a child or changes one's age, and moves only the families
-  on its site. They go together to the nearest empty corner that their roads lead to, and each keeps
-  its own lot. As long as there is such a corner, none of them loses a seat. A new school costs
-  nobody else a seat, and has an open window. One that's moved keeps its own.
+  on its site. If their roads lead to an empty corner, they go together to the nearest one, and none
+  loses a seat. Here "nearest" counts blocks across the map, so it may be a long way round by road.
+- A new school costs no other child a seat, but moving a school can. A new school's window is fully
+  open, and one that's moved keeps its bell and window.
 - If nothing in a town stands on anything else, or in the river, then that's still so after a school
   is placed or moved, or homes are added. Building is refused only if the site is wet or taken, the
   school names have run out, or the families there have nowhere to go.
 
 **Of Undo and Redo** (history.stet):
 
-- A change adds one step, and the latest 200 are kept. Undo and Redo each move one step along them,
-  and lose none.
-- What's offered to the browser is the town with the nearest 20 steps each way. Making that smaller
-  drops the oldest step to undo, or if there's none the farthest to redo, and never the town.
-
-The proofs stop at the edge of site/src/rules, and take Stet's own library on trust.
+- A new step goes after the others and clears Redo, and the latest 200 are kept. Undo and Redo each
+  move one step, and lose none. That each change becomes a step is only tested.
+- A save has the town, with up to 20 steps to undo and 20 to redo. To fit in less room, it drops the
+  oldest steps to undo, then the farthest to redo, and never the town.
 
 ### Only tested
 
