@@ -61,3 +61,73 @@ The built site was run in Chromium, with its software GPU and emulated touch.
 - Full storage, reloads, Back after another tab's change, searches in two tabs at once, a slider
   dragged during a search or past its window, and a drag let go outside the map all kept the town.
 - Building, erasing and undoing it all, a tenth school, and shortcuts with Help open did no harm.
+
+## 2027-01-09, of 8ed5852
+
+A second look, at the map, the captions, Help, the sound and the browser around them. The code is
+the same as above, so those two bugs are still open. There are three more, all small. No wrong plan,
+figure or panic was found. Cases start, and corners are counted, as above.
+
+### Bugs, worst first
+
+**1. With no WebGPU, a swipe on the empty map changes the town.**
+
+- Input: open the page on a touch screen of 390 by 800, in a browser that has no WebGPU
+  (`navigator.gpu` was deleted). The map is empty but for "The map needs a browser that has WebGPU."
+  Swipe straight up from 240 pixels across and 234 down, to 119 down, as if to scroll to the panel.
+- Right: the town stays as it is, since there's no clock or school on screen to take hold of.
+- Seen: Dogwood's bell goes from 8:35 to **8:50**, with no message, and is still that after a
+  reload. The bells are below the foot of the screen, and the page doesn't scroll. Undo is enabled.
+
+**2. The zoom-in button covers part of a child's caption.**
+
+- Input: in a window of 1100 by 800, set Ride limit to 10, and point at the south-east house at
+  corner (3, 1).
+- Right: the whole caption can be read, and ends "Even the direct drive takes 14 min."
+- Seen: it ends "takes 14", and "min." is under the + button. At 1024 by 768, the button is over
+  "drive". On an upright tablet of 820 by 1180, with the ride limit left at 30, it cuts off the foot
+  of the 30 in "rides 30 min". That house's caption was clear at widths from 1140 to 1300.
+
+**3. Help opens at its end, when it's taller than the window.**
+
+- Input: on a phone of 390 by 800, press Help.
+- Right: it opens at its heading, "How it works".
+- Seen: it's scrolled 654 pixels down, to the middle of a sentence about windows. The heading and
+  the five paragraphs that explain the map are out of sight, and the lower half of the screen is
+  about keys. In a laptop's window of 1366 by 650, the heading and two paragraphs are out of sight.
+
+### For the owner to decide
+
+- **One held arrow key can use up all 20 saved steps.** Press All at eight, and New town. Hold the
+  right arrow on Alder's slider until it's at 9:30, and reload. That made 24 steps, where a drag
+  makes one, so Undo stops at 7:50 in the new town, and the town before it is gone for good.
+- **The eraser works where it can't be seen.** At the closest zoom, a drag that ran off the map's
+  west edge and across the panel erased some road, and three homes at (6, 7) and (7, 7), all out of
+  view. It's one step to undo.
+- **By touch, a child's caption lasts only while the finger is down,** even with Look. After a tap,
+  it tells of the bus, with no waking or boarding time. After a tap on a house with no road, it goes
+  back to the tool's hint.
+- **A saved town that can't be read is set aside without a word.** With the save cut short by hand,
+  the page opened on the first town with no message. The text is kept, but the page can't reach it.
+- **A school in the top row can lose the top of its clock.** At 1300 by 800, the clocks of schools
+  at (1, 0) to (5, 0) run off the map's edge.
+
+### What was tried
+
+The built site was run in Chromium, with its software GPU and emulated touch.
+
+- 1,825 random gestures by mouse, touch and the keyboard's ring, with every tool, among searches,
+  zooms and reloads. After each, the panel's bells, limits and count of children matched the save.
+  Each of the 541 changes was one step, and no pinch or Escape left a change behind.
+- All 3,301 houses' captions in six plans, against a separate measure of the roads: the school, the
+  ride, the direct drive and the times. Each bus's caption agreed with its children's, and with
+  where its bars end in the schedule.
+- One winding road with 912 children and nine schools, whose first alarm is 2:20. The schedule and
+  the clock took it in, and a search ended in 8 s.
+- A town saved by the page from before limits opened with its steps. A tab left open on that page
+  couldn't save over the new limits, and said that it hadn't saved. So did a browser with storage
+  blocked, where Undo and the search still worked. Undo went back 200 changes with a second tab open.
+- Losing the GPU, shrinking the window while zoomed in, and 1,000 changes in a row did no harm, and
+  memory stayed level. The sliders stayed put with nine schools, at five widths from 320 to 1300.
+- The sound was measured, but not listened to. Each school rang once as the morning reached its
+  bell, and six at once didn't clip.
