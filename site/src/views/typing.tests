@@ -1,6 +1,7 @@
 // A time that's typed into an end of a window does just what picking it from the list does.
 import test_tabs { BrowserTab, open_tab }
-import ../looking { bells, fleet, window_of }
+import ../looking { bells, fleet, set_window, window_of }
+import ../rules/town { bell_step, clock_text, earliest_bell, latest_bell }
 
 with test_tabs
 
@@ -46,4 +47,31 @@ test "a typed latest bell moves the bell and the earliest only if it's before th
   type_keys(tab, "8:15")
   tab.press("tab")
   expect alder(tab) == "8:15 to 8:15, at 8:15, for 16"
+}
+
+// Alder's bell is inside a narrower window, and there are steps both to undo and to redo.
+fn open_with_steps(browser: Str) -> BrowserTab {
+  tab = open_tab("/", browser: browser)
+  tab.click("Pause")
+  tab.type("Alder's earliest bell", "8:35")
+  set_window(tab, "Alder", "8:20", "8:50")
+  tab.click("Hold Elm")
+  tab.click("Undo")
+  tab
+}
+
+test "every time, typed into either end, saves just the town and the steps that picking it does" {
+  set_time_limit(10m)
+  end = "Alder's {each("earliest", "latest")} bell"
+  (typist, picker) = (open_with_steps("typist"), open_with_steps("picker"))
+  before = picker.stored(:local, "district")
+  for time in earliest_bell..=latest_bell by bell_step {
+    for tab in [typist, picker] { tab.store(:local, "district", before) }
+    picker.type(end, clock_text(time))
+    typist.focus(end)
+    type_keys(typist, clock_text(time))
+    typist.press("tab")
+    expect alder(typist) == alder(picker)
+    expect typist.stored(:local, "district") == picker.stored(:local, "district")
+  }
 }
