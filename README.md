@@ -111,7 +111,8 @@ controls ask for the right change, and that the page shows and saves the answer,
 - That each tool applies the right change to the thing that it's used on, by the pointer or the
   keys, that the search's bells are the ones that get set, and what makes one step to undo.
 - That the panel's controls set the right limit, that clocks and sliders show their windows and stop
-  at the ends, and the words of the search's closing message.
+  at the ends, and the words of the search's closing message. Also that each of the 31 times, typed
+  into either end of a window, saves just what picking it does.
 - That Earlier and Later set the town that they ask for, or else leave it and Redo alone, and the
   words of their message. Also that they stay put, and work by the keys and by touch.
 - That every house behind a school can be seen and read, that the shading changes from five to nine
@@ -136,6 +137,11 @@ Nothing checks how the bells sound, and the page has only been run on Chromium's
 - Each school has a window, from its earliest bell to its latest, and its bell is always inside it.
   Moving one end past the other takes that end along, and a bell that's left outside goes to the
   nearer end. A school whose ends are equal is held, however they got so, and its lock opens them.
+- **A typed time is taken at its last digit,** however slowly it's typed, and then does just what
+  picking it does, as one step to undo. Until then the town stays as it is, and the field shows in
+  yellow the first time that starts that way, such as 9:00 for `9`. Enter, leaving the field or a
+  shortcut such as Undo takes that one. Keys that spell no time in the list, such as `8:47` or
+  `845`, change nothing, and the time can be typed again straight after them.
 - All at eight gives each school its bell that's nearest 8:00. The figure for "if every school
   starts at eight" ignores windows.
 - "Nobody up before" is Off, or from 6:00 to 8:00. It moves no bell and blocks no change. The panel

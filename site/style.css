@@ -111,6 +111,7 @@ canvas:focus-visible ~ .key-hint { display: block; }
 .window select, .hold { height: 24px; min-height: 0; font-size: 0.8rem; }
 .window select { width: 3.6rem; min-width: 0; padding: 0 0 0 0.4rem; background-position: right 9px center, right 5px center; background-size: 4px 4px; font-variant-numeric: tabular-nums; }
 .window.is-open select { color: var(--muted-foreground); }
+.window select.is-unfinished { color: #ffc520; }
 .hold { grid-area: hold; justify-self: end; width: 2rem; padding: 0; color: var(--muted-foreground); }
 .hold[aria-pressed="true"] { color: #ffc520; }
 

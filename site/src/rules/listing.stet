@@ -44,7 +44,7 @@ fn extended(sets: [List<Bell>], choices: [Bell]) -> List<List<Bell>> {
   longer
 }
 
-fn bells_in(window: BellWindow) -> List<Bell> {
+pub fn bells_in(window: BellWindow) -> List<Bell> {
   claim every bell: Bell { result.has(bell) == window.has(bell) }
 
   List.filled_by(

@@ -4,6 +4,7 @@ import ../rules/town {
   AlarmLimit, Bell, BellWindow, School, bell_step, clock_text, earliest_alarm_limit, earliest_bell,
   latest_alarm_limit, latest_bell,
 }
+import ../rules/typing
 import ../state/district
 
 pub view WindowControls(number: Size, school: School) {
@@ -33,8 +34,35 @@ pub view WindowControls(number: Size, school: School) {
   </button>
 }
 
+// The browser would choose a time at each key, and so pass through 8:00 and 8:40 on the way to
+// 8:45. So the keys are gathered here, and the list only shows where they lead until one time is
+// chosen.
 view BellSelect(bell: Bell, on.choose: Bell, ...select) {
-  <select value={Int(bell)} on.change={on.choose(Bell.of(value) else return)} ...>
+  var typed = ""
+  live unfinished = typing.begun(@typed)
+
+  fn choose(time: Bell?) {
+    @typed = ""
+    on.choose(time else return)
+  }
+
+  // A shortcut such as Undo comes after what was typed before it.
+  fn press(event: KeyEvent) {
+    if event.key == "Enter" or event.ctrl or event.alt or event.meta { return choose(@unfinished) }
+    if not typing.is_part_of_a_time(event.key) { return }
+    event.prevent_default()
+    @typed += event.key
+    if typing.finished(@typed) is some(time) { choose(time) }
+  }
+
+  <select
+    class.is-unfinished={@unfinished is not none}
+    value={Int(@unfinished else bell)}
+    on.change={choose(Bell.of(value))}
+    on.keydown={press(event)}
+    on.blur={choose(@unfinished)}
+    ...
+  >
     for time in earliest_bell..=latest_bell by bell_step {
       <option value="{time}">{clock_text(time)}</option>
     }
