@@ -23,6 +23,16 @@ pub fn open_town() -> BrowserTab {
   tab
 }
 
+// A touch screen, in a browser that has no WebGPU.
+pub fn open_phone(width: Int = 390, height: Int = 800) -> BrowserTab {
+  tab = open_blank_tab()
+  tab.add_touch_screen()
+  tab.resize(width, height)
+  tab.visit("/")
+  tab.tap("Pause")
+  tab
+}
+
 pub fn open_with(town: Town) -> BrowserTab {
   tab = open_tab("/")
   tab.click("Pause")

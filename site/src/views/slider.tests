@@ -1,0 +1,72 @@
+// A touch on one of the panel's sliders counts only if it's finished.
+import test_tabs { BrowserTab, css, open_tab }
+import ../looking { bells, fleet, open_phone }
+
+with test_tabs
+
+// Scrolls the slider as near as it goes to the middle of the screen, and puts a finger on it, this
+// share of the way along.
+fn touch(tab: BrowserTab, slider: Str, along: F64) {
+  tab.hover(slider)
+  box = tab.bounding_box(slider)
+  tab.scroll_by(slider, 0.0, box.y - 400.0)
+  tab.finger_down(slider, box.width * along, box.height / 2.0)
+}
+
+fn slide(tab: BrowserTab, slider: Str, along: F64, down: F64 = 0.0) {
+  box = tab.bounding_box(slider)
+  tab.finger_move(slider, box.width * along, box.height / 2.0 + down)
+}
+
+fn swipe_down_from(tab: BrowserTab, slider: Str, along: F64) {
+  touch(tab, slider, along)
+  before = tab.bounding_box(slider).y
+  slide(tab, slider, along, down: 135.0)
+  tab.finger_up()
+  expect tab.bounding_box(slider).y > before + 50.0
+}
+
+test "a swipe that starts on a slider scrolls the page, and leaves the town and Redo alone" {
+  set_time_limit(4m)
+  tab = open_phone()
+  tab.tap("All at eight")
+  tab.tap("Undo")
+  swipe_down_from(tab, "Elm's bell", 0.125)
+  expect bells(tab)[4] == "8:35" and fleet(tab)[0] == "11" and tab.is_disabled("Undo")
+  swipe_down_from(tab, "Ride limit", 0.02)
+  swipe_down_from(tab, "Nobody up before", 0.5)
+  expect tab.texts(css(".ride-limit b, .alarm-limit b")) == ["30 min", "Off"]
+  tab.tap("Redo")
+  expect bells(tab).all(bell => bell == "8:00") and fleet(tab)[0] == "27"
+}
+
+// Alder's bell as it's written, the place of its thumb in seconds, and the fleet.
+fn alder(tab: BrowserTab) -> (Text, Text, Text) {
+  (bells(tab)[0], tab.value("Alder's bell"), fleet(tab)[0])
+}
+
+fn drag_alder_to_8_25(tab: BrowserTab) {
+  touch(tab, "Alder's bell", 0.22)
+  slide(tab, "Alder's bell", 0.56)
+  expect alder(tab) == ("8:25", "30300", "19")
+}
+
+test "a drag that's interrupted is taken back, and the same drag counts once it's finished" {
+  set_time_limit(4m)
+  is_reloaded_between = each(true, false)
+  other = open_tab("/")
+  tab = open_phone()
+  drag_alder_to_8_25(tab)
+  tab.cancel_touch()
+  expect alder(tab) == ("7:30", "27000", "11") and tab.is_disabled("Undo")
+  expect alder(other) == alder(tab)
+  if is_reloaded_between { tab.reload() }
+  expect alder(tab) == ("7:30", "27000", "11")
+
+  drag_alder_to_8_25(tab)
+  tab.finger_up()
+  tab.reload()
+  expect alder(tab) == ("8:25", "30300", "19")
+  tab.tap("Undo")
+  expect alder(tab) == ("7:30", "27000", "11") and tab.is_disabled("Undo")
+}
