@@ -1,6 +1,7 @@
 // A touch on one of the panel's sliders counts only if it's finished.
+import random
 import test_tabs { BrowserTab, css, open_tab }
-import ../looking { bells, fleet, open_phone }
+import ../looking { bells, fleet, open_phone, set_window }
 
 with test_tabs
 
@@ -69,4 +70,66 @@ test "a drag that's interrupted is taken back, and the same drag counts once it'
   expect alder(tab) == ("8:25", "30300", "19")
   tab.tap("Undo")
   expect alder(tab) == ("7:30", "27000", "11") and tab.is_disabled("Undo")
+}
+
+const sliders: List<Text> = [
+  "Alder's bell", "Birch's bell", "Cedar's bell", "Dogwood's bell", "Elm's bell", "Fir's bell",
+  "Ride limit", "Nobody up before",
+]
+
+// All that the panel says, and where each thumb is.
+fn shown(tab: BrowserTab) -> List<Text> {
+  tab.texts(css(".fleet p, .figures, .slider b")) + sliders.map(slider => tab.value(slider))
+}
+
+type Gesture = tap | drag | interrupted_tap | interrupted_drag | swipe | slanted_swipe | arrow_key
+
+test "any touch on any slider is at most one step, and none if it scrolls or is interrupted" {
+  set_time_limit(10m)
+  var rng = random.new(each(1..=2))
+
+  // The other tab shows what's saved.
+  other = open_tab("/")
+  other.click("Pause")
+  set_window(other, "Alder", "8:00", "8:50")
+  other.click("Hold Birch")
+  tab = open_phone()
+  expect tab.count(css(".panel input")) == sliders.size
+
+  var trials = sliders.flat_map(slider => Gesture.all.map(gesture => (slider, gesture)))
+  rng.shuffle(edit trials)
+  for (slider, gesture) in trials {
+    (before, saved) = (shown(tab), tab.stored(:local, "district"))
+    from = 0.05 + 0.9 * rng.float()
+    to = if from < 0.5 { from + 0.4 } else { from - 0.4 }
+    if gesture == :arrow_key { tab.press_in(slider, "right") } else { touch(tab, slider, from) }
+    match gesture {
+      :tap => tab.finger_up()
+      :drag => {
+        slide(tab, slider, to)
+        dragged = shown(tab)
+        tab.finger_up()
+        expect shown(tab) == dragged
+      }
+      :interrupted_tap => tab.cancel_touch()
+      :interrupted_drag => {
+        slide(tab, slider, to)
+        tab.cancel_touch()
+      }
+      :swipe | :slanted_swipe => {
+        slide(tab, slider, if gesture == :swipe { from } else { to }, down: 135.0)
+        tab.finger_up()
+      }
+      :arrow_key => {}
+    }
+
+    expect shown(tab) == shown(other)
+    if gesture is not :tap | :drag | :arrow_key { expect shown(tab) == before }
+    if shown(tab) != before {
+      tab.press("ctrl+z")
+      expect shown(tab) == before
+    } else {
+      expect tab.stored(:local, "district") == saved
+    }
+  }
 }
