@@ -113,6 +113,8 @@ controls ask for the right change, and that the page shows and saves the answer,
 - That the panel's controls set the right limit, that clocks and sliders show their windows and stop
   at the ends, and the words of the search's closing message. Also that each of the 31 times, typed
   into either end of a window, saves just what picking it does.
+- That a swipe or an interrupted touch on any of the panel's sliders leaves the town and its steps
+  alone, and that after any touch there the panel shows what's saved.
 - That Earlier and Later set the town that they ask for, or else leave it and Redo alone, and the
   words of their message. Also that they stay put, and work by the keys and by touch.
 - That every house behind a school can be seen and read, that the shading changes from five to nine
@@ -130,7 +132,8 @@ controls ask for the right change, and that the page shows and saves the answer,
   tight limits. The runs are chosen greedily, so other runs might need fewer buses, and among more
   than 1,000 sets the search may miss the best bells.
 
-Nothing checks how the bells sound, and the page has only been run on Chromium's software GPU.
+Nothing checks how the bells sound, and the page has only been run in Chromium, with its software
+GPU and emulated touch.
 
 ## Limits
 
@@ -153,6 +156,13 @@ Nothing checks how the bells sound, and the page has only been run on Chromium's
   about three times as long before it gives up as it does with none.
 - Limits are part of the town, so they're undone, saved and shared with it. New schools, new towns
   and towns from before there were limits have none.
+
+## Touch, and a map that can't be shown
+
+- A slider in the panel tries out each stop as a finger reaches it, and lifting the finger makes one
+  step. If the touch scrolls the page, or is interrupted, that's taken back: it makes no step, and
+  leaves Redo alone. Like a drag on the map that's taken back, it ends a search if it changed the
+  town meanwhile.
 
 ## Earlier and Later
 

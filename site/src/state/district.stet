@@ -54,6 +54,9 @@ pub fn settle() {
   keep()
 }
 
+// Drops whatever has been tried out since the last step, and leaves Undo and Redo as they are.
+pub fn take_back() { try_out(@settled) }
+
 pub fn change_to(take town: Town) {
   try_out(town)
   settle()

@@ -89,7 +89,7 @@ pub fn let_go() {
 
 // Takes back the drag so far, as when a second finger turns it into a pinch.
 pub fn cancel() {
-  if @grip.take() is not none { district.try_out(district.settled) }
+  if @grip.take() is not none { district.take_back() }
 }
 
 fn take_hold(at: Vec2) -> Grip? {

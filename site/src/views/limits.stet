@@ -6,6 +6,7 @@ import ../rules/town {
 }
 import ../rules/typing
 import ../state/district
+import ./slider { Slider }
 
 pub view WindowControls(number: Size, school: School) {
   window = school.window
@@ -88,16 +89,14 @@ pub view AlarmSlider() {
 
   <div class="slider alarm-limit">
     <span>"Nobody up before"</span>
-    <input
-      type="range"
+    <Slider
       aria-label="Nobody up before"
       aria-valuetext={text}
       min={off}
       max={latest_alarm_limit}
       step={bell_step}
-      value={limit.map(time => Int(time)) else off}
-      on.input={district.try_alarm_limit(AlarmLimit.of(value))}
-      on.change={district.settle()}
+      stop={limit.map(time => Int(time)) else off}
+      on.slide={district.try_alarm_limit(AlarmLimit.of(value))}
     />
     <b>{text}</b>
   </div>

@@ -1,5 +1,4 @@
 // The panel beside the map: what the plan costs, and the bells that it depends on.
-import browser
 import icons { Icon }
 import ../rules/town {
   RideMinutes, School, bell_step, clock_text, earliest_bell, latest_bell, minute,
@@ -9,6 +8,7 @@ import ../state/district
 import ./legend { Legend }
 import ./limits { AlarmSlider, EarlyCount, EarlyMark, WindowBand, WindowControls }
 import ./shifts { ShiftButtons }
+import ./slider { Slider }
 
 pub view Panel() {
   <aside class="panel">
@@ -104,29 +104,17 @@ view Bells() {
 }
 
 view BellSlider(number: Size, school: School) {
-  var slider: HTMLInputElement? = none
-
-  // A thumb that's being dragged doesn't follow its `value`, so it has to be stopped by hand.
-  fn slide_to(time: Int) {
-    district.try_bell(number, time)
-    bell = school.window.nearest(time)
-    if bell != time and @slider is some(input) { input.value = "{bell}" }
-  }
-
   <div class="slider school level-{school.level.name}">
     <span>{school.name} " " <EarlyMark school={number}/> <small>{school.level.label}</small></span>
     <WindowBand window={school.window}/>
-    <input
-      type="range"
+    <Slider
       aria-label="{school.name}'s bell"
       aria-valuetext={clock_text(school.bell)}
       min={earliest_bell}
       max={latest_bell}
       step={bell_step}
-      value={Int(school.bell)}
-      on.mount={@slider = element}
-      on.input={slide_to(value)}
-      on.change={district.settle()}
+      stop={school.bell}
+      on.slide={district.try_bell(number, value)}
     />
     <b>{clock_text(school.bell)}</b>
     <WindowControls number={number} school={school}/>
@@ -138,15 +126,13 @@ view RideLimit() {
 
   <div class="slider ride-limit">
     <span>"Ride limit"</span>
-    <input
-      type="range"
+    <Slider
       aria-label="Ride limit"
       min="10"
       max="45"
       step="5"
-      value={limit}
-      on.input={district.try_ride_limit(RideMinutes.of(value) else return)}
-      on.change={district.settle()}
+      stop={limit}
+      on.slide={district.try_ride_limit(RideMinutes.of(value) else return)}
     />
     <b>"{limit} min"</b>
   </div>

@@ -14,17 +14,23 @@ fn touch(tab: BrowserTab, slider: Str, along: F64) {
   tab.finger_down(slider, box.width * along, box.height / 2.0)
 }
 
-fn slide(tab: BrowserTab, slider: Str, along: F64, down: F64 = 0.0) {
+fn slide(tab: BrowserTab, slider: Str, along: F64) {
   box = tab.bounding_box(slider)
-  tab.finger_move(slider, box.width * along, box.height / 2.0 + down)
+  tab.finger_move(slider, box.width * along, box.height / 2.0)
+}
+
+// The finger goes 135 pixels down, or to the foot of the screen, and `slant` times as far across.
+fn swipe(tab: BrowserTab, slider: Str, along: F64, slant: F64 = 0.0) {
+  box = tab.bounding_box(slider)
+  down = min(135.0, 799.0 - box.y - box.height / 2.0)
+  tab.finger_move(slider, box.width * along + down * slant, box.height / 2.0 + down)
+  tab.finger_up()
+  expect tab.bounding_box(slider).y > box.y
 }
 
 fn swipe_down_from(tab: BrowserTab, slider: Str, along: F64) {
   touch(tab, slider, along)
-  before = tab.bounding_box(slider).y
-  slide(tab, slider, along, down: 135.0)
-  tab.finger_up()
-  expect tab.bounding_box(slider).y > before + 50.0
+  swipe(tab, slider, along)
 }
 
 test "a swipe that starts on a slider scrolls the page, and leaves the town and Redo alone" {
@@ -72,6 +78,22 @@ test "a drag that's interrupted is taken back, and the same drag counts once it'
   expect alder(tab) == ("7:30", "27000", "11") and tab.is_disabled("Undo")
 }
 
+test "a slider works by a tap or the keys straight after a swipe or an interruption" {
+  set_time_limit(4m)
+  tab = open_phone()
+  swipe_down_from(tab, "Alder's bell", 0.9)
+  tab.press_in("Alder's bell", "right")
+  expect bells(tab)[0] == "7:35"
+  touch(tab, "Alder's bell", 0.9)
+  tab.cancel_touch()
+  tab.press("right")
+  expect bells(tab)[0] == "7:40"
+  swipe_down_from(tab, "Alder's bell", 0.9)
+  tab.tap("Alder's bell")
+  tab.reload()
+  expect bells(tab)[0] == "8:15"
+}
+
 const sliders: List<Text> = [
   "Alder's bell", "Birch's bell", "Cedar's bell", "Dogwood's bell", "Elm's bell", "Fir's bell",
   "Ride limit", "Nobody up before",
@@ -116,10 +138,8 @@ test "any touch on any slider is at most one step, and none if it scrolls or is 
         slide(tab, slider, to)
         tab.cancel_touch()
       }
-      :swipe | :slanted_swipe => {
-        slide(tab, slider, if gesture == :swipe { from } else { to }, down: 135.0)
-        tab.finger_up()
-      }
+      :swipe => swipe(tab, slider, from)
+      :slanted_swipe => swipe(tab, slider, from, slant: 2.0 * (to - from))
       :arrow_key => {}
     }
 
