@@ -47,6 +47,24 @@ test "a swipe that starts on a slider scrolls the page, and leaves the town and 
   expect bells(tab).all(bell => bell == "8:00") and fleet(tab)[0] == "27"
 }
 
+// A test's page doesn't glide on after a swipe, so the wheel moves it under the finger instead.
+fn glide(tab: BrowserTab, slider: Str) { tab.scroll_by(slider, 0.0, -30.0) }
+
+test "a finger that stops a gliding page changes no slider, unless it goes on to drag one" {
+  set_time_limit(4m)
+  tab = open_phone()
+  touch(tab, "Elm's bell", 0.125)
+  glide(tab, "Elm's bell")
+  tab.finger_up()
+  expect bells(tab)[4] == "8:35" and tab.is_disabled("Undo")
+
+  touch(tab, "Elm's bell", 0.125)
+  glide(tab, "Elm's bell")
+  slide(tab, "Elm's bell", 0.99)
+  tab.finger_up()
+  expect bells(tab)[4] == "9:30" and tab.is_enabled("Undo")
+}
+
 // Alder's bell as it's written, the place of its thumb in seconds, and the fleet.
 fn alder(tab: BrowserTab) -> (Text, Text, Text) {
   (bells(tab)[0], tab.value("Alder's bell"), fleet(tab)[0])
@@ -104,7 +122,15 @@ fn shown(tab: BrowserTab) -> List<Text> {
   tab.texts(css(".fleet p, .figures, .slider b")) + sliders.map(slider => tab.value(slider))
 }
 
-type Gesture = tap | drag | interrupted_tap | interrupted_drag | swipe | slanted_swipe | arrow_key
+type Gesture =
+  | tap
+  | drag
+  | interrupted_tap
+  | interrupted_drag
+  | swipe
+  | slanted_swipe
+  | stopped_glide
+  | arrow_key
 
 test "any touch on any slider is at most one step, and none if it scrolls or is interrupted" {
   set_time_limit(10m)
@@ -140,6 +166,10 @@ test "any touch on any slider is at most one step, and none if it scrolls or is 
       }
       :swipe => swipe(tab, slider, from)
       :slanted_swipe => swipe(tab, slider, from, slant: 2.0 * (to - from))
+      :stopped_glide => {
+        glide(tab, slider)
+        tab.finger_up()
+      }
       :arrow_key => {}
     }
 
