@@ -160,9 +160,10 @@ GPU and emulated touch.
 ## Touch, and a map that can't be shown
 
 - A slider in the panel tries out each stop as a finger reaches it, and lifting the finger makes one
-  step. If the touch scrolls the page, or is interrupted, that's taken back: it makes no step, and
-  leaves Redo alone. Like a drag on the map that's taken back, it ends a search if it changed the
-  town meanwhile.
+  step. If the touch scrolls the page, only stops a page that's still gliding, or is interrupted,
+  it's taken back: it makes no step, and leaves Redo alone. Like a drag on the map that's taken
+  back, it ends a search if it changed the town meanwhile.
+- A finger that stops a gliding page on the map builds and erases nothing.
 
 ## Earlier and Later
 

@@ -18,11 +18,13 @@ import ../state/tools
 import ../state/viewport
 import ./caption { Caption }
 import ./cursor
+import ./glide
 import ./labels { Labels }
 
 var screen: HTMLCanvasElement? = none
 var has_gpu: Bool? = none
 var pointers = gestures.Pointers()
+var landing = PointerEvent {}
 
 // A tap waits here for the next frame, which knows where the buses are.
 var tap: Vec2? = none
@@ -93,6 +95,7 @@ fn follow_bus_at(at: Vec2, scenery: Scenery) {
 fn press(event: PointerEvent) {
   ring.put_away()
   @pointers.press(event)
+  @landing = event
   if @pointers.count() == 1 and event.button == 0 {
     tools.press(viewport.camera.to_map(event.x, event.y))
   } else {
@@ -111,6 +114,7 @@ fn lift(event: PointerEvent) {
     @tap = viewport.camera.to_map(event.x, event.y)
   }
 
+  if glide.was_stopped(@landing, event) { tools.cancel() }
   tools.let_go()
 }
 

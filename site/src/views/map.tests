@@ -335,3 +335,18 @@ test "at a tight ride limit, the panel and the caption say who lives too far awa
   expect not tab.has_text(css(".panel"), "too far")
   expect tab.texts(css(".caption"))[0].ends_with("min to Cedar.")
 }
+
+test "a finger that stops a gliding page on the map builds nothing, but a tap does" {
+  set_time_limit(6m)
+  tab = open_town()
+  tab.click("Homes")
+  tab.resize(390, 800)
+  redraw(tab)
+  (x, y) = pixel_of(tab, first_land.to_map(vec2(1, 7)))
+  for glide in [30.0, 0.0] {
+    tab.finger_down(css("canvas"), x, y)
+    if glide > 0.0 { tab.scroll_by(css(".time"), 0.0, glide) }
+    tab.finger_up()
+    expect (seats(tab) == first_seats, tab.is_disabled("Undo")) == (glide > 0.0, glide > 0.0)
+  }
+}

@@ -1,6 +1,7 @@
 // A slider that changes the town. Each stop is tried out at once, and letting go makes one step.
 import browser
 import ../state/district
+import ./glide
 
 // The browser moves the thumb as soon as a finger lands, before it knows whether that will scroll
 // the page. Once it has taken the touch for itself, it may still move the thumb until that ends.
@@ -10,6 +11,7 @@ pub view Slider(stop: Int, on.slide: Int, ...input) {
   var field: HTMLInputElement? = none
   var moves = 0
   var touch = Touch.lifted
+  var landing = PointerEvent {}
 
   // A thumb that's being dragged doesn't follow its `value`, so it has to be put there by hand.
   task keep_thumb_at_stop {
@@ -27,7 +29,10 @@ pub view Slider(stop: Int, on.slide: Int, ...input) {
       if @touch != :taken { on.slide(value) }
     }
     on.change={district.settle()}
-    on.pointerup={district.settle()}
+    on.pointerdown={@landing = event}
+    on.pointerup={
+      if glide.was_stopped(@landing, event) { district.take_back() } else { district.settle() }
+    }
     on.pointercancel={
       if @touch == :held { @touch = :taken }
       district.take_back()
