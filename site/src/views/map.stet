@@ -26,6 +26,9 @@ var has_gpu: Bool? = none
 var pointers = gestures.Pointers()
 var landing = PointerEvent {}
 
+// No tool has hold of a map that can't be seen, and the keyboard has no ring on it to press with.
+tested claim @has_gpu == true or not (tools.is_gripping or ring.is_shown)
+
 // A tap waits here for the next frame, which knows where the buses are.
 var tap: Vec2? = none
 

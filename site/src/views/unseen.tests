@@ -1,6 +1,11 @@
 // A map that can't be shown can't be used.
-import test_tabs { BrowserTab, css, open_tab }
-import ../looking { bells, fleet, open_phone, seats }
+import shading { vec2 }
+import test_tabs { BrowserTab, css, open_tab, wait }
+import ../looking {
+  bells, drag_on_grid, first_land, fleet, open_phone, open_town, pixel_of, point_at, seats, steer,
+  take_the_keys,
+}
+import ../state/tools { Tool }
 
 with test_tabs
 
@@ -51,4 +56,76 @@ test "with no WebGPU, the mouse and the keys build nothing, and the rest of the 
   expect fleet(tab)[0] == "27" and tab.attribute("Follow bus 2", "aria-pressed") == "true"
   tab.click("New town")
   expect not seats(tab).starts_with("482 ")
+}
+
+type Input = mouse | finger | keys
+
+test "no tool changes a map that can't be shown, by any input" {
+  set_time_limit(6m)
+  input = each(Input.all)
+  tab = open_tab("/")
+  tab.click("Pause")
+
+  // This is on Alder's school, where every tool but Look would do something.
+  (x, y) = pixel_of(tab, first_land.to_map(vec2(8, 6.7)))
+  for tool in Tool.all {
+    tab.click(tool.label)
+    match input {
+      :mouse => {
+        tab.point_at(map, x, y)
+        tab.pointer_down()
+        tab.point_at(map, x - 120.0, y)
+        tab.pointer_up()
+      }
+      :finger => {
+        tab.finger_down(map, x, y)
+        tab.finger_move(map, x - 120.0, y)
+        tab.finger_up()
+      }
+      :keys => {
+        tab_to_map(tab)
+        for key in ["left", "enter", "space", "shift+left", "space"] { tab.press(key) }
+      }
+    }
+
+    expect tab.is_disabled("Undo") and tab.stored(:local, "district") is none
+  }
+}
+
+test "a drag is taken back if the GPU goes meanwhile, and the map works once that's back" {
+  set_time_limit(10m)
+  input = each(Input.all)
+  tab = open_town()
+  tab.set_frame_rate(2)
+  first = seats(tab)
+  tab.click("Homes")
+  corner = first_land.to_map(vec2(1, 7))
+  (x, y) = pixel_of(tab, corner)
+  match input {
+    :mouse => {
+      point_at(tab, corner)
+      tab.pointer_down()
+    }
+    :finger => tab.finger_down(map, x, y)
+    :keys => {
+      take_the_keys(tab)
+      steer(tab, -30, 0)
+      tab.press("space")
+    }
+  }
+
+  expect seats(tab) != first
+  tab.lose_gpu(missing_for: 3s)
+  wait(2500ms)
+  expect tab.is_visible(no_gpu) and seats(tab) == first
+  match input {
+    :mouse => tab.pointer_up()
+    :finger => tab.finger_up()
+    :keys => tab.press("space")
+  }
+
+  wait(3s)
+  expect seats(tab) == first and tab.is_disabled("Undo")
+  drag_on_grid(tab, [vec2(1, 7), vec2(1, 6)])
+  expect seats(tab) == "486 children have a seat. 10 have no road to school."
 }
