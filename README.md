@@ -114,7 +114,8 @@ controls ask for the right change, and that the page shows and saves the answer,
   at the ends, and the words of the search's closing message. Also that each of the 31 times, typed
   into either end of a window, saves just what picking it does.
 - That a swipe or an interrupted touch on any of the panel's sliders leaves the town and its steps
-  alone, and that after any touch there the panel shows what's saved.
+  alone, and that after any touch there the panel shows what's saved. Also that no tool changes a
+  map that can't be shown.
 - That Earlier and Later set the town that they ask for, or else leave it and Redo alone, and the
   words of their message. Also that they stay put, and work by the keys and by touch.
 - That every house behind a school can be seen and read, that the shading changes from five to nine
@@ -164,6 +165,9 @@ GPU and emulated touch.
   it's taken back: it makes no step, and leaves Redo alone. Like a drag on the map that's taken
   back, it ends a search if it changed the town meanwhile.
 - A finger that stops a gliding page on the map builds and erases nothing.
+- While the map can't be shown, because the browser has no WebGPU, hasn't started it or has taken it
+  away, it takes no presses, keys or focus, and a swipe there scrolls the page. A drag that was under
+  way is taken back. The rest of the page still works.
 
 ## Earlier and Later
 

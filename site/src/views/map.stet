@@ -39,10 +39,18 @@ task find_gpu {
     if @has_gpu == true {
       await gpu.lost()
       @has_gpu = none
+      drop_everything()
     }
 
     await sleep(2s)
   }
+}
+
+// A map that has gone won't hear how a drag ends, so that's taken back.
+fn drop_everything() {
+  @pointers = gestures.Pointers()
+  tools.cancel()
+  ring.put_away()
 }
 
 task draw {
@@ -156,6 +164,7 @@ pub view TownMap() {
     <canvas
       role="application"
       tabindex="0"
+      inert={@has_gpu != true}
       aria-label="A map of the town, with its homes, schools and buses"
       style.cursor={cursor.shape}
       on.mount={@screen = element}

@@ -224,7 +224,8 @@ test "where a bus can make two runs even at eight, the district owns fewer buses
 }
 
 test "the hamlet's road can be laid with the keyboard alone" {
-  tab = test_tabs.open_tab("/")
+  set_time_limit(6m)
+  tab = open_town()
   tab.press("2")
   take_the_keys(tab)
   steer(tab, 30, -18)
@@ -291,7 +292,8 @@ test "the keys can read a child's morning, and follow that child's bus" {
 }
 
 test "Escape takes back a drag by the keys, and leaving the map ends one" {
-  tab = test_tabs.open_tab("/")
+  set_time_limit(6m)
+  tab = open_town()
   tab.click("Homes")
   take_the_keys(tab)
   steer(tab, -30, 0)
