@@ -1,4 +1,5 @@
-import test_tabs { css, open_tab }
+import test_tabs { BrowserTab, becomes_true, css, open_tab }
+import ../looking { open_phone }
 
 with test_tabs
 
@@ -34,6 +35,38 @@ test "help fits a laptop's window, and the width of a phone" {
   expect tab.bounding_box(css("dialog")).height < 740.0
   tab.resize(360, 740)
   expect tab.bounding_box(css("dialog")).width < 360.0
+}
+
+const heading = css("dialog h2")
+
+// Whether all of it is within Help's own edges, from top to bottom.
+fn is_in_sight(tab: BrowserTab, target: Str) -> Bool {
+  (box, frame) = (tab.bounding_box(target), tab.bounding_box(css("dialog")))
+  frame.y <= box.y and box.y + box.height <= frame.y + frame.height
+}
+
+test "on a phone, help opens at its heading, even after it was read to the end" {
+  set_time_limit(4m)
+  tab = open_phone()
+  for _ in 0..2 {
+    tab.tap("Help")
+    expect tab.texts(heading) == ["How it works"] and is_in_sight(tab, heading)
+    tab.scroll_by(css("dialog"), 0.0, 2000.0)
+    expect is_in_sight(tab, "Back to the town") and not is_in_sight(tab, heading)
+    tab.tap("Back to the town")
+  }
+}
+
+test "in a short window, help opens at its heading, and the keys reach its end and close it" {
+  set_time_limit(4m)
+  tab = open_tab("/")
+  tab.resize(1366, 650)
+  tab.press("?")
+  expect is_in_sight(tab, heading) and not is_in_sight(tab, "Back to the town")
+  tab.press("end")
+  expect becomes_true(2s, () => is_in_sight(tab, "Back to the town"))
+  tab.press("escape")
+  expect tab.count(css("dialog")) == 0
 }
 
 test "the sound can be turned on, and a bell can then ring" {
