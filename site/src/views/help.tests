@@ -69,6 +69,37 @@ test "in a short window, help opens at its heading, and the keys reach its end a
   expect tab.count(css("dialog")) == 0
 }
 
+test "in any window, the keys alone show every line of help from its heading down, and close it" {
+  set_time_limit(10m)
+  (width, height) = each((320, 640), (844, 390), (1366, 650), (1300, 800))
+  tab = open_tab("/")
+  tab.click("Pause")
+  tab.resize(width, height)
+  parts = css("dialog :is(h2, p, dt, dd, button)")
+  for opening_key in ["?", "enter"] {
+    tab.press_in("Help", opening_key)
+    frame = tab.bounding_box(css("dialog"))
+    expect frame.y >= 0.0 and frame.y + frame.height <= F64(height)
+    expect is_in_sight(tab, heading) and not tab.overflows_horizontally(css("dialog"))
+
+    var unread = Set.of(List.filled_by(tab.count(parts), part => part))
+    for _ in 0..80 {
+      for part, box in tab.bounding_boxes(parts) {
+        if frame.y <= box.y and box.y + box.height <= frame.y + frame.height {
+          _ = unread.swap_remove(part)
+        }
+      }
+
+      if unread.is_empty() { break }
+      tab.press("down")
+    }
+
+    expect unread.is_empty()
+    for key in ["tab", "enter"] { tab.press(key) }
+    expect tab.count(css("dialog")) == 0 and tab.is_focused("Help")
+  }
+}
+
 test "the sound can be turned on, and a bell can then ring" {
   set_time_limit(4m)
   tab = open_tab("/")
