@@ -143,6 +143,7 @@ canvas:focus-visible ~ .key-hint { display: block; }
 
 /* Help */
 dialog.help { width: 52rem; max-width: calc(100vw - 2rem); }
+.help h2 { outline: none; }
 .help .shortcuts { display: grid; grid-template-columns: repeat(3, 1fr); gap: 0 2rem; margin-bottom: 1rem; }
 
 /* Short of room, the tools show only their icons. */
@@ -169,4 +170,8 @@ dialog.help { width: 52rem; max-width: calc(100vw - 2rem); }
   .schedule { height: 9rem; }
   .label { padding: 0 0.25rem; font-size: 0.65rem; }
   .caption { inset-inline-end: 7.5rem; font-size: 0.72rem; line-height: 1.25; }
+}
+
+@media (max-width: 24rem) {
+  .help .shortcuts { grid-template-columns: 1fr; }
 }

@@ -40,7 +40,8 @@ pub fn press(event: KeyEvent) {
 pub view Help() {
   if @is_open {
     <Dialog class="help" aria-label="How it works" on.close={@is_open = false}>
-      <h2>"How it works"</h2>
+      // Help opens scrolled to whatever has the focus.
+      <h2 tabindex="-1" autofocus>"How it works"</h2>
       <p>"How few buses can you get by with, and who has to get up for it?"</p>
       <p>
         "Each child rides to the nearest school that matches the color of their roof, {seats} to a bus. "
@@ -78,7 +79,7 @@ pub view Help() {
         "Enter presses, Space holds or lets go, Escape takes a drag back, and + and - zoom."
       </p>
       <shortcuts.Sheet commands={commands}/>
-      <button class="primary" autofocus on.click={@is_open = false}>"Back to the town"</button>
+      <button class="primary" on.click={@is_open = false}>"Back to the town"</button>
     </Dialog>
   }
 }
