@@ -121,7 +121,8 @@ controls ask for the right change, and that the page shows and saves the answer,
 - That every house behind a school can be seen and read, that the shading changes from five to nine
   and agrees with its legend, that the sliders stay put as the fleet and the limits change, and that
   the schedule's rows can be read and pressed.
-- That Help opens at its heading, and that the keys alone read all of it and close it.
+- That Help opens at its heading, and that the keys alone read all of it and close it. That
+  the page fits touch screens from 320 pixels wide, with every tool on screen at its full size.
 - That a reload keeps the town and its steps, that tabs share them, and that a browser that's short
   of room keeps as many as fit. A saved town's roads, bells and limits are checked as it's read,
   but not whether its buildings overlap.

@@ -175,3 +175,9 @@ dialog.help { width: 52rem; max-width: calc(100vw - 2rem); }
 @media (max-width: 24rem) {
   .help .shortcuts { grid-template-columns: 1fr; }
 }
+
+/* Eight tools of a finger's size take all of 320 pixels, so the room around them goes. */
+@media (max-width: 22.25rem) {
+  .toolbar { padding-inline: 0; }
+  .toolbar .segmented { flex-wrap: wrap; justify-content: center; gap: 0; width: 100%; padding-inline: 0; border-radius: 0; }
+}
