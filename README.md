@@ -168,8 +168,8 @@ GPU and emulated touch.
   back, it ends a search if it changed the town meanwhile.
 - A finger that stops a gliding page on the map builds and erases nothing.
 - While the map can't be shown, because the browser has no WebGPU, hasn't started it or has taken it
-  away, it takes no presses, keys or focus, and a swipe there scrolls the page. A drag that was under
-  way is taken back. The rest of the page still works.
+  away, it takes no presses, keys or focus, and a swipe there scrolls the page. A drag that was
+  under way is taken back. The rest of the page still works.
 
 ## Earlier and Later
 
@@ -217,12 +217,14 @@ routes.stet and runs.stet seat the children, and chains.stet, links.stet and fle
 the buses. fleet_proof.stet says why no fleet is smaller, and bells_proof.stet and chains_proof.stet
 why other bells can be judged without planning again. search.stet looks for better ones: alarms.stet
 narrows the windows, and then listing.stet tries every set or advice.stet tries some. shifting.stet
-moves them all at once. **scene/** draws the map, starting from picture.stet. **state/** has what
-can change, and **views/** has the markup. The saved town's layout is recorded in saved/, so run
+moves them all at once, and typing.stet reads a typed one. **scene/** draws the map, starting from
+picture.stet. **state/** has what can change, and **views/** has the markup, where any slider that
+changes the town is slider.stet's. The saved town's layout is recorded in saved/, so run
 `stet accept` after changing it.
 
 The page uses Stet's look, icons, dialog, toasts, tooltips, shortcuts and gestures, and zoomable's
 rules and buttons. It leaves undo, whose steps can't be saved. It leaves zoomable's frame, since
 the map has to be drawn again at each zoom and a drag usually belongs to a tool. It also leaves
 data_table, since the bells are a few sliders and the schedule is a chart, with nothing to sort or
-filter. And it leaves range_slider, since a window's end has to be able to push the other along.
+filter. It leaves range_slider, since a window's end has to be able to push the other along. And it
+leaves combobox, since those ends are short lists, which a phone picks from with no keyboard.
